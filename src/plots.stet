@@ -1,0 +1,33 @@
+// The routes for claiming land.
+import error
+import json { Json }
+import server/http { Created, Reply, Request, Response, SignedIn }
+import server/verbs { Verbs }
+import ./land { Plot }
+import ./state { database, max_plots_per_owner }
+
+pub fn add_routes(edit router: http.Router<Text>) { router.write("POST /plots", claim_plot) }
+
+data PlotClaim is Json { plot: Plot }
+
+fn claim_plot(caller: SignedIn<Text>, request: Request, wanted: PlotClaim) -> Response {
+  database.write(request, caller, (state, tx) => {
+    if state.plots.has(wanted.plot) {
+      fail error.conflict("That plot already has an owner.", code: "plot_taken")
+    }
+
+    if not wanted.plot.is_open(state.plots.size()) {
+      fail error.conflict(
+        "That plot opens once the land nearer the middle fills.",
+        code: "not_open",
+      )
+    }
+
+    if state.plot_count(tx.user_id) >= max_plots_per_owner {
+      fail error.conflict("You own as many plots as anyone may.", code: "too_many_plots")
+    }
+
+    state.plots.insert(wanted.plot, tx.user_id)
+    Created(wanted).respond()
+  })
+}

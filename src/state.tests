@@ -1,0 +1,35 @@
+// These tests break each rule in `State.rules` on purpose. The routes never do, so nothing else
+// would notice if a rule were weakened or removed.
+
+const anns_plot = Plot { column: 5, row: 5 }
+const free_plot = Plot { column: 6, row: 5 }
+
+fn example_state() -> State {
+  var state = State {}
+  state.plots.put(anns_plot, "ann")
+  state
+}
+
+// Returns whether the rules let `user_id` make this edit to the example state.
+fn is_allowed(user_id: Str, make_edit: fn(edit State)) -> Bool {
+  before = example_state()
+  var after = copy before, tx = saved_state.fake_tx(user_id, Moment.epoch())
+  make_edit(edit after)
+  saved_state.run_rules(before, after, edit tx)
+  tx.broken_rule is none
+}
+
+test "a member can only claim a free plot, or give up their own" {
+  expect is_allowed("bo", state => state.plots.put(free_plot, "bo"))
+  expect is_allowed("ann", state => state.plots.remove(anns_plot))
+  expect not is_allowed("bo", state => state.plots.put(free_plot, "ann"))
+  expect not is_allowed("bo", state => state.plots.put(anns_plot, "bo"))
+  expect not is_allowed("bo", state => state.plots.remove(anns_plot))
+}
+
+test "a removed member's rows are deleted, and nobody else's are" {
+  var state = example_state(), tx = saved_state.fake_tx("ann", Moment.epoch())
+  state.plots.put(free_plot, "bo")
+  state.remove_member(edit tx, "ann")
+  expect state.plots.all().keys() == [free_plot]
+}
