@@ -36,3 +36,10 @@ pub fn Plot.is_open(self, owned_count: Int) -> Bool {
 fn ring(index: PlotIndex) -> Int {
   max(index - plots_per_side / 2, plots_per_side / 2 - 1 - index)
 }
+
+pub const plot_meters = 800
+
+pub type Meters = Int where 0 <= it < plots_per_side * plot_meters
+
+// A point on the plateau: x meters east and y meters north of its southwest corner.
+pub data Spot { x: Meters, y: Meters }
