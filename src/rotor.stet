@@ -38,6 +38,25 @@ pub fn output_wh(wanted: Setting, wind: Wind, speed: Speed) -> HourWh {
   min(available_wh(speed) * alignment(used.yaw) / whole, rated_wh) * used.power / 100
 }
 
+// So a wake is never a gain.
+pub proof fn slower_air_never_gives_more(wanted: Setting, wind: Wind, slow: Speed, fast: Speed) {
+  require slow <= fast
+  claim output_wh(wanted, wind, slow) <= output_wh(wanted, wind, fast)
+
+  prove slow.units * slow.units <= fast.units * fast.units
+  prove slow.units * slow.units * slow.units <= fast.units * fast.units * fast.units
+  prove available_wh(slow) <= available_wh(fast)
+
+  if setting_used(wanted, wind, slow) is some(used) {
+    prove setting_used(wanted, wind, fast) == used
+    prove available_wh(slow) * alignment(used.yaw) <= available_wh(fast) * alignment(used.yaw)
+    spec low = min(available_wh(slow) * alignment(used.yaw) / whole, rated_wh)
+    spec high = min(available_wh(fast) * alignment(used.yaw) / whole, rated_wh)
+    prove low <= high
+    prove low * used.power <= high * used.power
+  }
+}
+
 // The part of the wind's available power that the turbine takes, which sets how deep its wake is.
 pub fn share_taken(wanted: Setting, wind: Wind, speed: Speed) -> Fraction {
   if speed < cut_in_speed { return 0 }
