@@ -10,11 +10,13 @@ import server/http
 import server/members
 import server/saved_state
 import ./accounts
+import ./plateau
 import ./plots
 import ./state { database }
 
 fn add_routes(edit router: http.Router<Text>) {
   accounts.add_routes(edit router)
+  plateau.add_routes(edit router)
   plots.add_routes(edit router)
   router.health("/healthz", () => true)
 }

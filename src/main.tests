@@ -19,13 +19,15 @@ fn refusal(reply: Reply) -> (Int, Text) { (reply.status(), reply.text_at("error"
 // Creates one owner, who uses every route that the generated requests couldn't find a way into.
 fn set_up_customer(name: Str) -> Customer {
   owner = sign_up(name)
-  _ = claim_plot(owner, if name == access_test.names[0] { "F6" } else { "G6" })
+  (home, spare) = if name == access_test.names[0] { ("F6", "F7") } else { ("G6", "G7") }
+  for plot in [spare, home] { _ = claim_plot(owner, plot) }
+  _ = owner.delete("/plots/{spare}")
   Customer { people: [owner] }
 }
 
 test "each route keeps owners apart" with scenarios {
   set_time_limit(5m)
-  access_test.run(with_server, set_up_customer)
+  access_test.run(with_server, set_up_customer, [:shared_reply("GET /plateau")])
 }
 
 // This sends thousands of generated requests, and fails if one breaks a rule in state.stet, causes
@@ -63,5 +65,24 @@ test "when two owners claim one plot at once, only one gets it" with scenarios {
     statuses =
       simulate(only: [], () => tasks.map_index(2, i => claim_plot(owners[i], "F6").status()))
     expect statuses.has(201) and statuses.has(409)
+  })
+}
+
+test "a plot is free again once its owner gives it up or leaves" with scenarios {
+  with_server(() => {
+    (ann, bo) = (sign_up("ann"), sign_up("bo"))
+    for plot in ["F6", "G6"] { _ = claim_plot(ann, plot) }
+    plateau = anonymous().get("/plateau")
+    expect plateau.json_at("standings") == `[{"owner":"ann","balance_cents":0,"plots":["F6","G6"]}]`
+    expect plateau.int_at("open_plots.size") == 14
+
+    expect refusal(bo.delete("/plots/F6")) == (403, "not_your_plot")
+    expect ann.delete("/plots/F6").status() == 204
+    expect claim_plot(bo, "F6").status() == 201
+
+    expect ann.delete("/me").status() == 204
+    wait(1m)
+    expect claim_plot(bo, "G6").status() == 201
+    expect anonymous().get("/plateau").int_at("standings.size") == 1
   })
 }

@@ -1,12 +1,16 @@
-// The routes for claiming land.
+// The routes for claiming land and giving it up.
 import error
 import json { Json }
 import server/http { Created, Reply, Request, Response, SignedIn }
 import server/verbs { Verbs }
+import ./access
 import ./land { Plot }
-import ./state { database, max_plots_per_owner }
+import ./state { Owner, database, max_plots_per_owner }
 
-pub fn add_routes(edit router: http.Router<Text>) { router.write("POST /plots", claim_plot) }
+pub fn add_routes(edit router: http.Router<Text>) {
+  router.write("POST /plots", claim_plot)
+  router.write("DELETE /plots/:plot", give_up_plot)
+}
 
 data PlotClaim is Json { plot: Plot }
 
@@ -27,7 +31,20 @@ fn claim_plot(caller: SignedIn<Text>, request: Request, wanted: PlotClaim) -> Re
       fail error.conflict("You own as many plots as anyone may.", code: "too_many_plots")
     }
 
+    if not state.owners.has(tx.user_id) {
+      member = tx.members.get(tx.user_id) else panic("the caller is a member")
+      state.owners.insert(tx.user_id, Owner { name: member.name })
+    }
+
     state.plots.insert(wanted.plot, tx.user_id)
     Created(wanted).respond()
+  })
+}
+
+fn give_up_plot(caller: SignedIn<Text>, request: Request, plot: Plot) -> Response {
+  database.write(request, caller, (state, tx) => {
+    access.require_plot(state, tx.user_id, plot)
+    state.plots.remove(plot)
+    http.empty(204)
   })
 }

@@ -6,6 +6,7 @@ const free_plot = Plot { column: 6, row: 5 }
 
 fn example_state() -> State {
   var state = State {}
+  for name in ["ann", "bo"] { state.owners.put(name, Owner { name }) }
   state.plots.put(anns_plot, "ann")
   state
 }
@@ -27,9 +28,15 @@ test "a member can only claim a free plot, or give up their own" {
   expect not is_allowed("bo", state => state.plots.remove(anns_plot))
 }
 
+test "a member can only change their own balance" {
+  in_debt = Owner { name: "ann", balance_cents: -1 }
+  expect is_allowed("ann", state => state.owners.put("ann", in_debt))
+  expect not is_allowed("bo", state => state.owners.put("ann", in_debt))
+}
+
 test "a removed member's rows are deleted, and nobody else's are" {
   var state = example_state(), tx = saved_state.fake_tx("ann", Moment.epoch())
   state.plots.put(free_plot, "bo")
   state.remove_member(edit tx, "ann")
-  expect state.plots.all().keys() == [free_plot]
+  expect state.plots.all().keys() == [free_plot] and state.owners.all().keys() == ["bo"]
 }

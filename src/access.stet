@@ -1,0 +1,11 @@
+// Who may do what. Handlers don't test the caller themselves.
+import error
+import ./land { Plot }
+import ./state { State }
+
+pub fn require_plot(state: State, member: Str, plot: Plot) {
+  claim succeeds == (state.plots.row(plot) is some(owner) and owner == member)
+
+  if state.plots.get(plot) is some(owner) and owner == member { return }
+  fail error.forbidden("That isn't your plot.", code: "not_your_plot")
+}

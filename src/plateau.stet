@@ -1,0 +1,36 @@
+// The route for the state of the game, which anyone may see.
+import json { Json }
+import server/http { Anyone, Request }
+import server/verbs { Verbs }
+import ./land { Plot }
+import ./state { State, database }
+
+pub fn add_routes(edit router: http.Router<Text>) { router.read("GET /plateau", show_plateau) }
+
+data Standing is Json { owner: Text, balance_cents: Int, plots: List<Plot> }
+data PlateauView is Json { standings: List<Standing>, open_plots: List<Plot> }
+
+fn show_plateau(_: Anyone, request: Request) -> PlateauView {
+  database.read(request, state => {
+    PlateauView { standings: standings(state), open_plots: open_plots(state) }
+  })
+}
+
+// Those who own land, richest first.
+fn standings(state: State) -> List<Standing> {
+  var plots_by_owner = Map<Text, List<Plot>>()
+  for row in state.plots.all() {
+    plots_by_owner.get_or_insert(row.value(), []).push(row.key())
+  }
+
+  unsorted = plots_by_owner.map((id, plots) => {
+    owner = state.owner(id)
+    Standing { owner: owner.name, balance_cents: owner.balance_cents, plots }
+  })
+
+  unsorted.sorted_by(standing => (-standing.balance_cents, standing.owner[..]))
+}
+
+fn open_plots(state: State) -> List<Plot> {
+  land.all_plots().filter(plot => plot.is_open(state.plots.size()) and not state.plots.has(plot))
+}
