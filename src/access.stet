@@ -2,10 +2,22 @@
 import error
 import ./land { Plot }
 import ./state { State }
+import ./turbine { Turbine, TurbineNumber }
 
 pub fn require_plot(state: State, member: Str, plot: Plot) {
   claim succeeds == (state.plots.row(plot) is some(owner) and owner == member)
 
   if state.plots.get(plot) is some(owner) and owner == member { return }
   fail error.forbidden("That isn't your plot.", code: "not_your_plot")
+}
+
+pub fn own_turbine(state: State, member: Str, number: TurbineNumber) -> Turbine {
+  claim if succeeds { result.owner == member }
+
+  turbine = error.found(state.turbines.get(number))
+  if turbine.owner != member {
+    fail error.forbidden("That isn't your turbine.", code: "not_your_turbine")
+  }
+
+  turbine
 }

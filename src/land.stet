@@ -43,3 +43,29 @@ pub type Meters = Int where 0 <= it < plots_per_side * plot_meters
 
 // A point on the plateau: x meters east and y meters north of its southwest corner.
 pub data Spot { x: Meters, y: Meters }
+
+pub fn Spot.plot(self) -> Plot { Plot { column: @x / plot_meters, row: @y / plot_meters } }
+
+const max_turbines_per_plot = 3
+const min_spacing_meters = 240
+
+pub type SiteProblem = too_near_edge | too_near_turbine | plot_full
+
+// Returns why a turbine can't stand here, given those that are already on the same plot. Each keeps
+// half the spacing from its plot's edges, so nobody's turbine can use up a neighbor's land.
+pub fn Spot.site_problem(self, on_same_plot: [Spot]) -> SiteProblem? {
+  if is_near_edge(@x) or is_near_edge(@y) { return :too_near_edge }
+  if on_same_plot.size >= max_turbines_per_plot { return :plot_full }
+  if on_same_plot.any(other => @is_too_near(other)) { return :too_near_turbine }
+  none
+}
+
+fn is_near_edge(meters: Meters) -> Bool {
+  inset = meters % plot_meters
+  min(inset, plot_meters - inset) < min_spacing_meters / 2
+}
+
+fn Spot.is_too_near(self, other: Spot) -> Bool {
+  (east, north) = (@x - other.x, @y - other.y)
+  east * east + north * north < min_spacing_meters * min_spacing_meters
+}

@@ -15,3 +15,17 @@ test "land opens a ring at a time" {
 test "there's open land for as long as there's unowned land" {
   for owned_count in 0..144 { expect open_count(owned_count) > owned_count }
 }
+
+test "a turbine keeps its distance from the plot's edges and from other turbines" {
+  expect Spot { x: each(120, 680), y: each(120, 680) }.site_problem([]) is none
+  expect Spot { x: each(0, 119, 681, 800), y: 400 }.site_problem([]) == :too_near_edge
+  expect Spot { x: 400, y: 119 }.site_problem([]) == :too_near_edge
+  expect Spot { x: 440, y: 200 }.site_problem([Spot { x: 200, y: 200 }]) is none
+  expect Spot { x: 439, y: 200 }.site_problem([Spot { x: 200, y: 200 }]) == :too_near_turbine
+}
+
+test "a plot holds three turbines" {
+  corners = [Spot { x: 120, y: 120 }, Spot { x: 680, y: 120 }, Spot { x: 120, y: 680 }]
+  expect Spot { x: 680, y: 680 }.site_problem(corners[..2]) is none
+  expect Spot { x: 680, y: 680 }.site_problem(corners) == :plot_full
+}

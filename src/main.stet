@@ -13,11 +13,13 @@ import ./accounts
 import ./plateau
 import ./plots
 import ./state { database }
+import ./turbines
 
 fn add_routes(edit router: http.Router<Text>) {
   accounts.add_routes(edit router)
   plateau.add_routes(edit router)
   plots.add_routes(edit router)
+  turbines.add_routes(edit router)
   router.health("/healthz", () => true)
 }
 
@@ -33,7 +35,7 @@ fn main() {
 
   http_config = http.Config {
     max_body: 65_536,
-    logged_params: ["id"],  // The log shows each write's :id, so it mustn't be a secret.
+    logged_params: ["id", "number", "plot"],  // The log shows these, so they mustn't be secrets.
   }
 
   // Check the settings first, since opening the data may upgrade it, and that can't be undone.

@@ -1,4 +1,5 @@
 // These tests run the real server on a simulated network, disk and clock.
+import json
 import tasks
 import server/access_test { Customer }
 import server/request_search
@@ -14,20 +15,49 @@ fn claim_plot(owner: TestClient, plot: Str) -> Reply {
   owner.post("/plots", "\{\"plot\":\"{plot}\"}")
 }
 
+fn build(owner: TestClient, x: Int, y: Int) -> Reply {
+  owner.post("/turbines", json.object().put("x", x).put("y", y).finish())
+}
+
+fn balance(name: Str) -> Int {
+  standings = json.parse(anonymous().get("/plateau").body)
+  for standing in standings.at("standings").items() {
+    if standing.at("owner").text() == name { return standing.at("balance_cents").int() }
+  }
+
+  panic("that owner has no land")
+}
+
 fn refusal(reply: Reply) -> (Int, Text) { (reply.status(), reply.text_at("error")) }
 
 // Creates one owner, who uses every route that the generated requests couldn't find a way into.
 fn set_up_customer(name: Str) -> Customer {
   owner = sign_up(name)
-  (home, spare) = if name == access_test.names[0] { ("F6", "F7") } else { ("G6", "G7") }
+  (home, spare, x) = if name == access_test.names[0] {
+    ("F6", "F7", 4_400)
+  } else {
+    ("G6", "G7", 5_200)
+  }
+
   for plot in [spare, home] { _ = claim_plot(owner, plot) }
   _ = owner.delete("/plots/{spare}")
+  number = build(owner, x, 4_400).int_at("number")
+  _ = owner.put("/turbines/{number}/settings", `{"settings":{"W":{"yaw":20}}}`)
+  _ = owner.put("/turbines/{number}/settings/NW", `{"yaw":-10}`)
+  _ = owner.delete("/turbines/{build(owner, x, 4_660).int_at("number")}")
   Customer { people: [owner] }
 }
 
+// Anyone can see the land, the turbines and the way that they're set.
+const public_routes: List<access_test.Exception> = [
+  :shared("GET /plateau"),
+  :shared("GET /turbines"),
+  :shared("GET /turbines/:number"),
+]
+
 test "each route keeps owners apart" with scenarios {
   set_time_limit(5m)
-  access_test.run(with_server, set_up_customer, [:shared_reply("GET /plateau")])
+  access_test.run(with_server, set_up_customer, public_routes)
 }
 
 // This sends thousands of generated requests, and fails if one breaks a rule in state.stet, causes
@@ -84,5 +114,44 @@ test "a plot is free again once its owner gives it up or leaves" with scenarios 
     wait(1m)
     expect claim_plot(bo, "G6").status() == 201
     expect anonymous().get("/plateau").int_at("standings.size") == 1
+  })
+}
+
+test "an owner pays to build on their own land, and may take a turbine down" with scenarios {
+  with_server(() => {
+    (ann, bo) = (sign_up("ann"), sign_up("bo"))
+    _ = claim_plot(ann, "F6")
+    expect refusal(build(bo, 4_400, 4_400)) == (403, "not_your_plot")
+    expect refusal(build(ann, 4_010, 4_400)) == (409, "too_near_edge")
+    expect build(ann, 9_600, 4_400).status() == 400
+    expect build(ann, 4_400, 4_400).int_at("number") == 1
+    expect refusal(build(ann, 4_500, 4_400)) == (409, "too_near_turbine")
+    expect balance("ann") == -300_000
+    expect anonymous().get("/turbines").json_at("turbines")
+      == `[{"number":1,"owner":"ann","plot":"F6","x":4400,"y":4400,"settings":{}}]`
+
+    expect refusal(ann.delete("/plots/F6")) == (409, "plot_in_use")
+    expect refusal(bo.delete("/turbines/1")) == (403, "not_your_turbine")
+    expect ann.delete("/turbines/1").status() == 204
+    expect ann.get("/turbines/1").status() == 404
+    expect build(ann, 4_400, 4_400).int_at("number") == 2
+  })
+}
+
+test "an owner sets a turbine's whole table, or one direction of it" with scenarios {
+  with_server(() => {
+    (ann, bo) = (sign_up("ann"), sign_up("bo"))
+    _ = claim_plot(ann, "F6")
+    _ = build(ann, 4_400, 4_400)
+    expect ann.put("/turbines/1/settings", `{"settings":{"W":{"yaw":20}}}`).status() == 200
+    expect ann.put("/turbines/1/settings/NNE", `{"power":0}`).status() == 200
+    expect bo.get("/turbines/1").json_at("settings")
+      == `{"W":{"yaw":20,"power":100},"NNE":{"yaw":0,"power":0}}`
+
+    expect bo.put("/turbines/1/settings/W", `{"yaw":5}`).status() == 403
+    expect bo.put("/turbines/1/settings", `{"settings":{}}`).status() == 403
+    expect ann.put("/turbines/1/settings/W", `{"yaw":31}`).status() == 400
+    expect ann.put("/turbines/1/settings", `{"settings":{"UP":{}}}`).status() == 400
+    expect ann.put("/turbines/1/settings", `{"settings":{}}`).json_at("settings") == `{}`
   })
 }

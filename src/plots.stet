@@ -44,6 +44,10 @@ fn claim_plot(caller: SignedIn<Text>, request: Request, wanted: PlotClaim) -> Re
 fn give_up_plot(caller: SignedIn<Text>, request: Request, plot: Plot) -> Response {
   database.write(request, caller, (state, tx) => {
     access.require_plot(state, tx.user_id, plot)
+    if not state.turbines_on(plot).is_empty() {
+      fail error.conflict("Take down that plot's turbines first.", code: "plot_in_use")
+    }
+
     state.plots.remove(plot)
     http.empty(204)
   })

@@ -2,6 +2,7 @@
 import server/saved_state { Tx }
 import server/store
 import ./land { Plot }
+import ./turbine { Turbine, TurbineNumber }
 
 pub const max_plots_per_owner = 3
 
@@ -14,10 +15,21 @@ pub PlotIndexes is store.Indexes<Plot, Text> {
   fn add_keys(edit self, _plot: Plot, owner: Text) { @owner.add(owner) }
 }
 
+pub data TurbineIndexes { plot: store.Index<Plot>, owner: store.Index<Text> }
+
+pub TurbineIndexes is store.Indexes<TurbineNumber, Turbine> {
+  fn add_keys(edit self, _number: TurbineNumber, turbine: Turbine) {
+    @plot.add(turbine.spot.plot())
+    @owner.add(turbine.owner)
+  }
+}
+
 // Throughout, an owner is identified by their member id.
 pub type State {
   pub owners: store.Table<Text, Owner> = store.Table(),
   pub plots: store.Table<Plot, Text, store.InMemory, PlotIndexes> = store.Table(),  // Their owners.
+  pub turbines: store.Table<TurbineNumber, Turbine, store.InMemory, TurbineIndexes> = store.Table(),
+  pub turbines_built: Int = 0,
 }
 
 pub State is store.Tables
@@ -30,9 +42,24 @@ pub fn State.owner(self, id: Str) -> Owner {
   @owners.get(id) else panic("an owner is only removed along with all that they own")
 }
 
+pub fn State.turbines_on(self, plot: Plot) -> List<Turbine> {
+  @turbines.all_with_key(it => it.plot, plot).values()
+}
+
+pub fn State.add_to_balance(edit self, id: Str, cents: Int) {
+  var owner = @owner(id)
+  owner.balance_cents += cents
+  @owners.put(id, owner)
+}
+
 // Deletes a removed member's rows. The library calls it as that member.
 pub fn State.remove_member(edit self, edit tx: Tx, _member_id: Str) {
-  State { owners: _, plots: _ } = self  // A new table won't compile until it's listed here.
+  // A new table won't compile until it's listed here.
+  State { owners: _, plots: _, turbines: _, turbines_built: _ } = self
+  for number in @turbines.all_with_key(it => it.owner, tx.user_id).keys() {
+    @turbines.remove(number)
+  }
+
   for plot in @plots.all_with_key(it => it.owner, tx.user_id).keys() { @plots.remove(plot) }
   @owners.remove(tx.user_id)
 }
@@ -43,11 +70,25 @@ pub State is saved_state.Stored {
   // This runs after every change, whichever route or job made it. If a rule is broken, nothing is
   // saved.
   fn rules(before: State, after: State, edit tx: Tx) {
-    State { owners, plots } = after  // A new table won't compile until it's listed here.
+    // A new table won't compile until it's listed here.
+    State { owners, plots, turbines, turbines_built: _ } = after
 
     own_plots = plots.all_old_rows(before.plots, owner => owner == tx.user_id)
       and plots.all_new_values(before.plots, owner => owner, owner => owner == tx.user_id)
     tx.guard_rule("a member can only claim a free plot, or give up their own", own_plots)
+
+    own_turbines = turbines.all_old_rows(before.turbines, turbine => turbine.owner == tx.user_id)
+      and turbines.all_new_values(before.turbines, turbine => turbine.owner, id => id == tx.user_id)
+    tx.guard_rule("a member can only change their own turbines", own_turbines)
+
+    on_own_land = turbines.all_changes(before.turbines, (_, _, saved) => {
+      if saved is some(turbine) { plots.get(turbine.spot.plot()) == turbine.owner } else { true }
+    })
+      and plots.all_changes(before.plots, (plot, _, _) => {
+        plots.has(plot) or turbines.count_by(it => it.plot, plot) == 0
+      })
+
+    tx.guard_rule("a turbine stands on its owner's land", on_own_land)
 
     own_balance = owners.all_changes(before.owners, (id, _, _) => id == tx.user_id)
     tx.guard_rule("a member can only change their own balance", own_balance)

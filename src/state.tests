@@ -1,13 +1,17 @@
 // These tests break each rule in `State.rules` on purpose. The routes never do, so nothing else
 // would notice if a rule were weakened or removed.
+import ./land { Spot }
 
 const anns_plot = Plot { column: 5, row: 5 }
+const empty_plot = Plot { column: 5, row: 6 }
 const free_plot = Plot { column: 6, row: 5 }
+const anns_turbine = Turbine { owner: "ann", spot: Spot { x: 4_400, y: 4_400 } }
 
 fn example_state() -> State {
   var state = State {}
   for name in ["ann", "bo"] { state.owners.put(name, Owner { name }) }
-  state.plots.put(anns_plot, "ann")
+  for plot in [anns_plot, empty_plot] { state.plots.put(plot, "ann") }
+  state.turbines.put(1, anns_turbine)
   state
 }
 
@@ -22,10 +26,26 @@ fn is_allowed(user_id: Str, make_edit: fn(edit State)) -> Bool {
 
 test "a member can only claim a free plot, or give up their own" {
   expect is_allowed("bo", state => state.plots.put(free_plot, "bo"))
-  expect is_allowed("ann", state => state.plots.remove(anns_plot))
+  expect is_allowed("ann", state => state.plots.remove(empty_plot))
   expect not is_allowed("bo", state => state.plots.put(free_plot, "ann"))
   expect not is_allowed("bo", state => state.plots.put(anns_plot, "bo"))
-  expect not is_allowed("bo", state => state.plots.remove(anns_plot))
+  expect not is_allowed("bo", state => state.plots.remove(empty_plot))
+}
+
+test "a member can only change their own turbines" {
+  expect is_allowed("ann", state => state.turbines.remove(1))
+  expect is_allowed("ann", state => state.turbines.put(2, anns_turbine))
+  expect not is_allowed("bo", state => state.turbines.remove(1))
+  expect not is_allowed("bo", state => state.turbines.put(2, anns_turbine))
+}
+
+test "a turbine stands on its owner's land" {
+  expect not is_allowed("bo", state => state.turbines.put(2, Turbine {
+    ..anns_turbine,
+    owner: "bo",
+  }))
+
+  expect not is_allowed("ann", state => state.plots.remove(anns_plot))
 }
 
 test "a member can only change their own balance" {
@@ -39,4 +59,5 @@ test "a removed member's rows are deleted, and nobody else's are" {
   state.plots.put(free_plot, "bo")
   state.remove_member(edit tx, "ann")
   expect state.plots.all().keys() == [free_plot] and state.owners.all().keys() == ["bo"]
+  expect state.turbines.size() == 0
 }
