@@ -42,7 +42,7 @@ fn set_up_customer(name: Str) -> Customer {
   for plot in [spare, home] { _ = claim_plot(owner, plot) }
   _ = owner.delete("/plots/{spare}")
   number = build(owner, x, 4_400).int_at("number")
-  _ = owner.put("/turbines/{number}/settings", `{"settings":{"W":{"yaw":20}}}`)
+  _ = owner.put("/turbines/{number}/settings", `{"settings":{"W":{"yaw":20},"E":{"power":50}}}`)
   _ = owner.put("/turbines/{number}/settings/NW", `{"yaw":-10}`)
   _ = owner.delete("/turbines/{build(owner, x, 4_660).int_at("number")}")
   Customer { people: [owner] }
