@@ -1,4 +1,5 @@
 // The wind, and where things stand in it.
+import json { Json }
 import ./land { Spot }
 
 // Fractions are whole numbers of ten-thousandths, so a day comes out the same on every machine.
@@ -48,3 +49,4 @@ pub type Speed = MetersPerSecond where 0 <= it <= 40
 
 // One hour's wind, as it blows where no turbine has slowed it.
 pub data Wind { from: Direction, speed: Speed }
+pub Wind is Json

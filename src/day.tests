@@ -1,0 +1,88 @@
+import ./land { Spot }
+import ./report { OwnerShare, TurbineShare }
+import ./rotor { Setting }
+
+const owners: List<Text> = ["ann", "bo", "cy"]
+
+// An owner's name is their id in capitals, so that a test notices if one is used for the other.
+fn layout_of(turbines: [Turbine]) -> Layout {
+  Layout {
+    turbines: Map.of_pairs(List.filled_by(turbines.size, i => (i + 1, turbines[i]))),
+    names: Map.of(owners, id => (id, id.upper_ascii())),
+  }
+}
+
+fn report_of(reports: Map<Text, Report>, owner: Str) -> Report {
+  reports.get(owner) else panic("they have no report")
+}
+
+// Ann's turbine is 600 m west of Bo's.
+fn pair(anns_settings: Map<Direction, Setting> = Map()) -> Layout {
+  layout_of([
+    Turbine { owner: "ann", spot: Spot { x: 400, y: 400 }, settings: anns_settings },
+    Turbine { owner: "bo", spot: Spot { x: 1_000, y: 400 } },
+  ])
+}
+
+const westerly = Wind { from: :w, speed: 8 }
+const easterly = Wind { from: :e, speed: 8 }
+
+test "neighbors shade each other as the wind turns" {
+  // An hour at 8 m/s gives 1,154,019 Wh, and one at 5.86 m/s in a wake gives 700,458 less.
+  reports = play(7, [westerly, westerly, easterly], pair())
+  (ann, bo) = (report_of(reports, "ann"), report_of(reports, "bo"))
+  expect ann.summary.day == 7 and ann.summary.output_wh == 3 * 1_154_019 - 700_458
+  expect ann.summary.sales_cents == 16_569
+  expect ann.summary.shaded_by == [OwnerShare { owner: "BO", wh: 700_458 }]
+  expect ann.summary.shaded == [OwnerShare { owner: "BO", wh: 2 * 700_458 }]
+  expect bo.turbines[0].shaded_by == [TurbineShare { turbine: 1, owner: "ANN", wh: 2 * 700_458 }]
+  expect bo.turbines[0].hours.map(each => each.speed) == [5.86, 5.86, 8]
+}
+
+test "each hour uses the table's row for its own wind" {
+  reports = play(1, [westerly, easterly], pair(Map.of_pairs([(Direction.w, Setting { power: 0 })])))
+  expect report_of(reports, "ann").turbines[0].hours.map(each => each.used?.power) == [0, 100]
+  expect report_of(reports, "bo").summary.loss_wh == 0
+}
+
+test "an empty plateau has no reports" { expect play(1, [westerly], layout_of([])).is_empty() }
+
+// Generated turbines stand close together, and winds are at working speeds, so wakes are common.
+type OwnerIndex = Int where 0 <= it < 3
+type GridStep = Int where 0 <= it < 5
+type WholeSpeed = Int where 2 <= it <= 26
+data Sample { owner: OwnerIndex, east: GridStep, north: GridStep, setting: Setting }
+
+fn sample_layout(samples: [Sample]) -> Layout {
+  layout_of(samples.map(sample => Turbine {
+    owner: owners[sample.owner],
+    spot: Spot { x: sample.east * 240, y: sample.north * 240 },
+    settings: Map.of(Direction.all, from => (from, sample.setting)),
+  }))
+}
+
+fn sample_weather(hours: [(Direction, WholeSpeed)]) -> List<Wind> {
+  hours.map(((from, speed)) => Wind { from, speed: wind.MetersPerSecond.units(speed * 100) })
+}
+
+fn wh_for(shares: [OwnerShare], owner: Str) -> Int {
+  shares.filter(share => share.owner == owner.upper_ascii()).sum(share => share.wh)
+}
+
+test "output and blame add up to what the turbines would make alone, and both sides agree" (
+  samples: List<Sample>,
+  hours: List<(Direction, WholeSpeed)>,
+) {
+  (layout, weather) = (sample_layout(samples), sample_weather(hours))
+  reports = play(1, weather, layout)
+  for owner, each in reports {
+    alone_wh = layout.turbines.values().filter(turbine => turbine.owner == owner).sum(turbine => {
+      report_of(play(1, weather, layout_of([turbine])), owner).summary.output_wh
+    })
+
+    expect each.summary.output_wh + each.summary.shaded_by.sum(share => share.wh) == alone_wh
+    for neighbor, theirs in reports {
+      expect wh_for(each.summary.shaded_by, neighbor) == wh_for(theirs.summary.shaded, owner)
+    }
+  }
+}
