@@ -1,6 +1,9 @@
 // Who may do what. Handlers don't test the caller themselves.
 import error
+import server/http { SignedIn }
+import server/private_rows { Private }
 import ./land { Plot }
+import ./report { Report }
 import ./state { State }
 import ./turbine { Turbine, TurbineNumber }
 
@@ -20,4 +23,11 @@ pub fn own_turbine(state: State, member: Str, number: TurbineNumber) -> Turbine 
   }
 
   turbine
+}
+
+// Returns none if the report is someone else's.
+pub fn read_report(caller: SignedIn<Text>, stored: Private<Report>) -> Report? {
+  claim (result is not none) == (stored.owner == caller.id)
+
+  stored.read(private_rows.read_as(caller.id))
 }

@@ -8,17 +8,27 @@ import server/auth
 import server/config
 import server/http
 import server/members
+import server/private_rows
 import server/saved_state
+import server/saved_state_disk
+import ./access
 import ./accounts
+import ./calendar { Calendar }
 import ./plateau
 import ./plots
+import ./reports
 import ./state { database }
 import ./turbines
 
+// A saved report can only be read for its owner.
+claim never uses private_rows.read_as except [access.read_report]
+
 fn add_routes(edit router: http.Router<Text>) {
   accounts.add_routes(edit router)
+  calendar.add_routes(edit router)
   plateau.add_routes(edit router)
   plots.add_routes(edit router)
+  reports.add_routes(edit router)
   turbines.add_routes(edit router)
   router.health("/healthz", () => true)
 }
@@ -27,11 +37,13 @@ fn sign_in(request: http.SignInRequest) -> auth.SignIn<Text> {
   members.identify_caller(request, database.members())
 }
 
-// HOSTS lists the names that the server answers to, and DATA is the folder for its data.
+// HOSTS lists the names that the server answers to, DATA is the folder for its data, and
+// DAY_LENGTH is how often a day is played.
 fn main() {
   system.private_file_modes()  // so that this machine's other users can't read what it saves
   host = settings.host("HOST") else "127.0.0.1"
   port = settings.port("PORT") else 8080
+  days = Calendar.from_settings()
 
   http_config = http.Config {
     max_body: 65_536,
@@ -40,7 +52,7 @@ fn main() {
 
   // Check the settings first, since opening the data may upgrade it, and that can't be undone.
   http_config.validate(host)
-  with saved_state.Store = database.open() {
+  with saved_state.Store = saved_state_disk.open(database), settings.Given = settings.give(days) {
     // Up to four cores serve requests. They share what's provided above, and each has its own
     // copy of anything that's created inside this call.
     cores.each(config.core_count(port), _ => {

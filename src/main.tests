@@ -7,8 +7,15 @@ import server/scenarios { Reply, TestClient, anonymous, as_user, day, kill, star
 
 fn with_server(scenario: fn()) { scenarios.run(main, scenario) }
 
+fn with_short_days(scenario: fn()) { scenarios.run(main, settings: ["DAY_LENGTH=1m"], scenario) }
+
 fn sign_up(name: Str) -> TestClient {
   as_user(name).with_login(anonymous().post("/join", "name={name}&password={name}+password", :form))
+}
+
+fn log_in(name: Str) -> TestClient {
+  as_user(name)
+    .with_login(anonymous().post("/login", "name={name}&password={name}+password", :form))
 }
 
 fn claim_plot(owner: TestClient, plot: Str) -> Reply {
@@ -32,7 +39,7 @@ fn refusal(reply: Reply) -> (Int, Text) { (reply.status(), reply.text_at("error"
 
 // Creates one owner, who uses every route that the generated requests couldn't find a way into.
 fn set_up_customer(name: Str) -> Customer {
-  owner = sign_up(name)
+  (owner, leaver) = (sign_up(name), log_in(name))
   (home, spare, x) = if name == access_test.names[0] {
     ("F6", "F7", 4_400)
   } else {
@@ -45,25 +52,30 @@ fn set_up_customer(name: Str) -> Customer {
   _ = owner.put("/turbines/{number}/settings", `{"settings":{"W":{"yaw":20},"E":{"power":50}}}`)
   _ = owner.put("/turbines/{number}/settings/NW", `{"yaw":-10}`)
   _ = owner.delete("/turbines/{build(owner, x, 4_660).int_at("number")}")
-  Customer { people: [owner] }
+  wait(1m)
+  Customer { people: [owner], leavers: [(leaver, leaver.new_request("POST", "/logout", ""))] }
 }
 
-// Anyone can see the land, the turbines and the way that they're set.
-const public_routes: List<access_test.Exception> = [
+const shared_routes: List<access_test.Exception> = [
+  // Anyone can see the land, the turbines and the way that they're set.
   :shared("GET /plateau"),
   :shared("GET /turbines"),
   :shared("GET /turbines/:number"),
+
+  // A report's numbers depend on the neighbors, and it names them.
+  :shared_reply("GET /reports"),
+  :shared_reply("GET /reports/:day"),
 ]
 
 test "each route keeps owners apart" with scenarios {
   set_time_limit(5m)
-  access_test.run(with_server, set_up_customer, public_routes)
+  access_test.run(with_short_days, set_up_customer, shared_routes)
 }
 
 // This sends thousands of generated requests, and fails if one breaks a rule in state.stet, causes
 // a panic or gets a 500.
 test "no sequence of requests breaks a rule" (seed: request_search.Seed) with scenarios {
-  request_search.run(with_server, seed, set_up_customer)
+  request_search.run(with_short_days, seed, set_up_customer)
 }
 
 test "an old session needs the password to delete the account" with scenarios {
@@ -153,5 +165,74 @@ test "an owner sets a turbine's whole table, or one direction of it" with scenar
     expect ann.put("/turbines/1/settings/W", `{"yaw":31}`).status() == 400
     expect ann.put("/turbines/1/settings", `{"settings":{"UP":{}}}`).status() == 400
     expect ann.put("/turbines/1/settings", `{"settings":{}}`).json_at("settings") == `{}`
+  })
+}
+
+// Ann's turbine 1 is 560 m northwest of Bo's turbine 2, and the first day's forecast is northwest.
+fn neighbors() -> (TestClient, TestClient) {
+  (ann, bo) = (sign_up("ann"), sign_up("bo"))
+  expect claim_plot(ann, "F7").status() == 201 and claim_plot(bo, "G6").status() == 201
+  expect build(ann, 4_600, 5_000).status() == 201 and build(bo, 5_000, 4_600).status() == 201
+  (ann, bo)
+}
+
+fn next_day() -> Int { anonymous().get("/plateau").int_at("day") }
+
+test "a day is played at midnight, and each owner gets a report and their sales" with scenarios {
+  with_server(() => {
+    (ann, bo) = neighbors()
+    expect anonymous().get("/plateau").text_at("ends_at") == "2027-03-02T00:00:00.000Z"
+    wait(14h)
+    expect next_day() == 1 and bo.get("/reports/1").status() == 404
+
+    wait(1h)
+    (anns, bos) = (ann.get("/reports/1"), bo.get("/reports/1"))
+    expect next_day() == 2 and bos.int_at("weather.size") == 24
+    expect bos.int_at("turbines.0.number") == 2 and bos.int_at("turbines.0.hours.size") == 24
+    expect anns.int_at("summary.loss_wh") == 0 and bos.int_at("summary.loss_wh") > 0
+    expect bos.text_at("summary.shaded_by.0.owner") == "ann"
+    expect bos.int_at("summary.shaded_by.0.wh") == bos.int_at("summary.loss_wh")
+    expect anns.int_at("summary.shaded.0.wh") == bos.int_at("summary.loss_wh")
+    expect balance("bo") == bos.int_at("summary.sales_cents") - 300_000
+    expect sign_up("cy").get("/reports/1").status() == 404
+  })
+}
+
+test "reports are listed from the latest, a page at a time" with scenarios {
+  with_short_days(() => {
+    (ann, _) = neighbors()
+    wait(3m)
+    first = ann.get("/reports?limit=2")
+    expect first.int_at("reports.0.day") == 3 and first.int_at("reports.1.day") == 2
+    rest = ann.get("/reports?limit=2&from={first.text_at("next")}")
+    expect rest.int_at("reports.0.day") == 1 and rest.json_at("next") == "null"
+  })
+}
+
+test "the game pauses while the server is down" with scenarios {
+  with_server(() => {
+    _ = neighbors()
+    kill()
+    wait(day * 5)
+    start([])
+    wait(1m)
+    expect next_day() == 2
+  })
+}
+
+test "whatever fails, each day is reported and paid exactly once" with scenarios {
+  with_short_days(() => {
+    (_, bo) = neighbors()
+    simulate(() => wait(2m))
+    wait(2m)
+
+    days_played = next_day() - 1
+    expect days_played >= 1 and bo.get("/reports").int_at("reports.size") == days_played
+    var earned = 0
+    for played in 1..=days_played {
+      earned += bo.get("/reports/{played}").int_at("summary.sales_cents")
+    }
+
+    expect balance("bo") == earned - 300_000
   })
 }

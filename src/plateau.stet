@@ -1,18 +1,36 @@
 // The route for the state of the game, which anyone may see.
 import json { Json }
+import settings
 import server/http { Anyone, Request }
 import server/verbs { Verbs }
+import ./calendar { Calendar }
 import ./land { Plot }
 import ./state { State, database }
+import ./wind { Wind }
 
 pub fn add_routes(edit router: http.Router<Text>) { router.read("GET /plateau", show_plateau) }
 
 data Standing is Json { owner: Text, balance_cents: Int, plots: List<Plot> }
-data PlateauView is Json { standings: List<Standing>, open_plots: List<Plot> }
+
+// `day` is the next to be played, which happens at `ends_at`.
+data PlateauView is Json {
+  day: Int,
+  ends_at: Moment,
+  forecast: Wind,
+  standings: List<Standing>,
+  open_plots: List<Plot>,
+}
 
 fn show_plateau(_: Anyone, request: Request) -> PlateauView {
+  ends_at = settings.Given<Calendar>.get().end_of_day(Clock.now())
   database.read(request, state => {
-    PlateauView { standings: standings(state), open_plots: open_plots(state) }
+    PlateauView {
+      day: state.day,
+      ends_at,
+      forecast: state.forecast,
+      standings: standings(state),
+      open_plots: open_plots(state),
+    }
   })
 }
 

@@ -7,8 +7,17 @@ const empty_plot = Plot { column: 5, row: 6 }
 const free_plot = Plot { column: 6, row: 5 }
 const anns_turbine = Turbine { owner: "ann", spot: Spot { x: 4_400, y: 4_400 } }
 
+fn empty_report(day: Int) -> Report {
+  Report { summary: report.Summary(day, [], Map()), weather: [], turbines: [] }
+}
+
+fn add_report(edit state: State, owner: Str, day: Int) {
+  state.reports.put((owner, day), Private(owner, empty_report(day)))
+}
+
 fn example_state() -> State {
-  var state = State {}
+  var state = State { day: 2 }
+  add_report(edit state, "ann", 1)
   for name in ["ann", "bo"] { state.owners.put(name, Owner { name }) }
   for plot in [anns_plot, empty_plot] { state.plots.put(plot, "ann") }
   state.turbines.put(1, anns_turbine)
@@ -48,16 +57,51 @@ test "a turbine stands on its owner's land" {
   expect not is_allowed("ann", state => state.plots.remove(anns_plot))
 }
 
-test "a member can only change their own balance" {
+test "only the service plays days, one at a time" {
+  expect is_allowed("", state => state.day += 1)
+  expect not is_allowed("ann", state => state.day += 1)
+  expect not is_allowed("", state => state.day += each(-1, 2))
+}
+
+test "a report is written as its day is played, and never changes" {
+  expect is_allowed("", state => {
+    add_report(edit state, "ann", 2)
+    state.day += 1
+  })
+
+  expect not is_allowed("", state => add_report(edit state, "ann", 2))
+  expect not is_allowed("", state => {
+    add_report(edit state, "ann", 3)
+    state.day += 1
+  })
+
+  expect not is_allowed("", state => {
+    state.reports.put(("ann", 1), Private("ann", empty_report(9)))
+    state.day += 1
+  })
+
+  expect is_allowed("ann", state => state.reports.remove(("ann", 1)))
+  expect not is_allowed("bo", state => state.reports.remove(("ann", 1)))
+}
+
+test "only a day's play changes someone else's balance" {
   in_debt = Owner { name: "ann", balance_cents: -1 }
   expect is_allowed("ann", state => state.owners.put("ann", in_debt))
-  expect not is_allowed("bo", state => state.owners.put("ann", in_debt))
+  expect not is_allowed(each("bo", ""), state => state.owners.put("ann", in_debt))
+  expect is_allowed("", state => {
+    state.owners.put("ann", in_debt)
+    state.day += 1
+  })
 }
 
 test "a removed member's rows are deleted, and nobody else's are" {
   var state = example_state(), tx = saved_state.fake_tx("ann", Moment.epoch())
   state.plots.put(free_plot, "bo")
-  state.remove_member(edit tx, "ann")
+  for day in 2..=150 { add_report(edit state, "ann", day) }
+  add_report(edit state, "bo", 1)
+  expect state.remove_member(edit tx, "ann")
+  expect not state.remove_member(edit tx, "ann")
+  expect state.reports.all().keys() == [("bo", 1)]
   expect state.plots.all().keys() == [free_plot] and state.owners.all().keys() == ["bo"]
   expect state.turbines.size() == 0
 }
