@@ -39,7 +39,7 @@ fn play_day(edit state: State, edit tx: Tx) {
   var rng = random.new(Random.below(Int.max_value()))
   hours = weather.draw_hours(edit rng, state.forecast)
   for owner, report in day.play(state.day, hours, state.layout()) {
-    state.add_to_balance(owner, report.summary.sales_cents)
+    state.add_to_balance(owner, report.summary.net_cents)
     state.reports.insert((owner, state.day), Private(owner, report))
   }
 

@@ -1,7 +1,8 @@
 // Plays a day of weather through the whole plateau, and writes each owner's report.
+import ./deal { Deal }
 import ./flow { Placed }
 import ./hour { Outcome }
-import ./report { Report, Summary, TurbineDay }
+import ./report { Payment, Report, Summary, TurbineDay }
 import ./turbine { Turbine, TurbineNumber }
 import ./wind { Direction, Wind }
 
@@ -22,24 +23,54 @@ pub fn Layout.name_of(self, owner: Str) -> Text {
   @names.get(owner) else panic("each owner has a name")
 }
 
-// Returns a report for each owner who has a turbine, by their id.
-pub fn play(day: Int, weather: [Wind], layout: Layout) -> Map<Text, Report> {
-  var turbine_days = Map<Text, List<TurbineDay>>(), shaded = Map<Text, Map<Text, Int>>()
+// The parts of one owner's report, as they're gathered.
+data Gathered {
+  turbines: List<TurbineDay> = [],
+  shaded: Map<Text, Int> = Map(),
+  to_receive: List<Payment> = [],
+  to_pay: List<Payment> = [],
+}
+
+// Returns a report for each owner who has a turbine or a running deal, by their id.
+pub fn play(
+  day: Int,
+  weather: [Wind],
+  layout: Layout,
+  deals: [(Text, Deal)] = [],
+) -> Map<Text, Report> {
+  var by_owner = Map<Text, Gathered>()
   for number, outcomes in outcomes_by_turbine(weather, layout) {
     owner = layout.owner_of(number)
-    turbine_day = TurbineDay(number, outcomes, source => layout.name_of(layout.owner_of(source)))
-    for share in turbine_day.shaded_by {
-      edit victims = shaded.get_or_insert(layout.owner_of(share.turbine), Map())
-      victims.get_or_insert(layout.name_of(owner), 0) += share.wh
+    played = TurbineDay(number, outcomes, source => layout.name_of(layout.owner_of(source)))
+    for share in played.shaded_by {
+      edit shader = by_owner.get_or_insert(layout.owner_of(share.turbine), Gathered {})
+      shader.shaded.get_or_insert(layout.name_of(owner), 0) += share.wh
     }
 
-    turbine_days.get_or_insert(owner, []).push(turbine_day)
+    by_owner.get_or_insert(owner, Gathered {}).turbines.push(played)
+  }
+
+  for (id, deal) in deals {
+    if not deal.runs_on(day) { continue }
+    edit payee = by_owner.get(deal.payee) else panic("a deal ends with its turbine")
+    promised = payee.turbines.first_where(played => played.number == deal.terms.turbine)
+      else panic("a deal ends with its turbine")
+    payment = Payment(
+      id,
+      layout.name_of(deal.payer),
+      layout.name_of(deal.payee),
+      deal.terms,
+      weather,
+      promised,
+    )
+    payee.to_receive.push(payment)
+    by_owner.get_or_insert(deal.payer, Gathered {}).to_pay.push(payment)
   }
 
   var reports = Map<Text, Report>()
-  for owner, turbines in turbine_days {
-    summary = Summary(day, turbines, shaded.get(owner) else Map())
-    reports[owner] = Report { summary, weather, turbines }
+  for owner, parts in by_owner {
+    summary = Summary(day, parts.turbines, parts.shaded, parts.to_receive, parts.to_pay)
+    reports[owner] = Report { summary, weather, turbines: parts.turbines }
   }
 
   reports

@@ -1,3 +1,4 @@
+import ./deal { Terms }
 import ./land { Spot }
 import ./report { OwnerShare, TurbineShare }
 import ./rotor { Setting }
@@ -85,4 +86,65 @@ test "output and blame add up to what the turbines would make alone, and both si
       expect wh_for(each.summary.shaded_by, neighbor) == wh_for(theirs.summary.shaded, owner)
     }
   }
+}
+
+const turned_aside = Setting { yaw: 20 }
+
+// Bo pays Ann 5 euros an hour on days 3 and 4, to turn aside in a west wind.
+const steering = Deal {
+  terms: Terms { turbine: 1, from: :w, setting: turned_aside, cents_per_hour: 500, days: 2 },
+  payer: "bo",
+  payee: "ann",
+  offered_by_payer: true,
+  first_day: 3,
+}
+
+fn paid_hours(weather: [Wind], in_every_wind: Setting, deal: Deal = steering) -> List<Int> {
+  layout = pair(Map.of(Direction.all, from => (from, in_every_wind)))
+  report_of(play(3, weather, layout, [("d", deal)]), "bo").summary.to_pay[0].hours
+}
+
+test "a deal doesn't pay in another wind, a calm, a gale that overrides the yaw, or a storm" {
+  weather = sample_weather([(:w, 8), (:wnw, 8), (:w, 2), (:w, 15), (:w, 25), (:w, 14)])
+  expect paid_hours(weather, turned_aside) == [0, 5]
+}
+
+test "a deal doesn't pay for a setting that's only close" {
+  close =
+    each(Setting {}, Setting { yaw: 19 }, Setting { yaw: -20 }, Setting { yaw: 20, power: 99 })
+  expect paid_hours([westerly], close).is_empty()
+}
+
+test "a promise to stop doesn't pay when the turbine was parked anyway" {
+  stopped = Setting { power: 0 }
+  deal = Deal { ..steering, terms: Terms { ..steering.terms, setting: stopped } }
+  expect paid_hours(sample_weather([(:w, 2), (:w, 8), (:w, 20), (:w, 25)]), stopped, deal) == [1, 2]
+}
+
+test "a deal pays only once it's accepted, and only on its days" {
+  layout = pair(Map.of_pairs([(Direction.w, turned_aside)]))
+  for day in 1..=6 {
+    deals: List<(Text, Deal)> = [
+      ("accepted", steering),
+      ("offer", Deal { ..steering, first_day: none }),
+    ]
+    ann = report_of(play(day, [westerly, westerly], layout, deals), "ann").summary
+    expect ann.net_cents - ann.sales_cents == if day is 3 | 4 { 1_000 } else { 0 }
+  }
+}
+
+test "deals move money between owners, and never make or lose any" (
+  samples: List<Sample>,
+  hours: List<(Direction, WholeSpeed)>,
+  payer: OwnerIndex,
+) {
+  (layout, weather) = (sample_layout(samples), sample_weather(hours))
+  deals = layout.turbines.map((turbine, promised) => {
+    from = weather.first()?.from else Direction.w
+    terms = Terms { ..steering.terms, turbine, from, setting: promised.setting_for(from) }
+    ("deal {turbine}", Deal { ..steering, terms, payer: owners[payer], payee: promised.owner })
+  })
+
+  summaries = play(3, weather, layout, deals).values().map(each => each.summary)
+  expect summaries.sum(each => each.net_cents) == summaries.sum(each => each.sales_cents)
 }

@@ -2,6 +2,7 @@
 // the names that owners had on that day, so the sums that are claimed here are the ones they see.
 import json { Json }
 import server/store
+import ./deal { Terms }
 import ./hour { Outcome }
 import ./rotor { HourWh, Setting }
 import ./turbine { TurbineNumber }
@@ -9,7 +10,7 @@ import ./wind { Speed, Wind }
 
 const cents_per_kwh = 6
 
-pub fn sales_cents(output_wh: Int) -> Int { output_wh * cents_per_kwh / 1_000 }
+fn sales_cents(output_wh: Int) -> Int { output_wh * cents_per_kwh / 1_000 }
 
 // `speed` is that of the air that reached the turbine, and `used` is none if it was parked.
 pub data TurbineHour { speed: Speed, used: Setting?, output_wh: HourWh, loss_wh: HourWh }
@@ -35,6 +36,9 @@ pub fn TurbineDay.new(
   outcomes: [Outcome],
   owner_name: pure fn(TurbineNumber) -> Text,
 ) -> TurbineDay {
+  claim result.number == number and result.hours.size == outcomes.size
+  claim every at, outcome in outcomes { result.hours[at].used == outcome.used }
+
   var blamed = Map<TurbineNumber, Int>()
   for done, outcome in outcomes {
     invariant blamed.values().sum() == outcomes[..done].sum(each => each.loss_wh)
@@ -65,10 +69,61 @@ pub fn TurbineDay.new(
   }
 }
 
+// What's due under one deal for one day. `hours` lists the hours that earned it.
+pub type Payment {
+  pub readonly deal: Text,
+  pub readonly payer: Text,
+  pub readonly payee: Text,
+  pub readonly terms: Terms,
+  pub readonly hours: List<Int>,
+  pub readonly cents: Int,
+}
+
+pub Payment is Json, store.Row, Equal
+
+// This goes by the hours in the turbine's own report, and never by its table.
+pub fn Payment.new(
+  deal: Str,
+  payer: Str,
+  payee: Str,
+  terms: Terms,
+  weather: [Wind],
+  turbine: TurbineDay,
+) -> Payment {
+  require turbine.number == terms.turbine and turbine.hours.size == weather.size
+
+  // Every hour in which the promise was kept is paid once, and no other is.
+  claim every at: Int {
+    result.hours.has(at)
+      == (0 <= at < weather.size and is_kept(terms, weather[at], turbine.hours[at]))
+  }
+
+  claim every i in 1..result.hours.size { result.hours[i - 1] < result.hours[i] }
+  claim result.cents == result.hours.size * terms.cents_per_hour
+
+  // Money never flows backward, and nobody pays for longer than the deal's wind blew.
+  claim 0 <= result.cents <= weather.count(wind => wind.from == terms.from) * terms.cents_per_hour
+
+  var hours = List<Int>()
+  for at, wind in weather {
+    if wind.from == terms.from and turbine.hours[at].used == terms.setting { hours.push(at) }
+  }
+
+  Payment { deal, payer, payee, terms, cents: hours.size * terms.cents_per_hour, hours }
+}
+
+spec fn is_kept(terms: Terms, wind: Wind, played: TurbineHour) -> Bool {
+  wind.from == terms.from
+    and played.used is some(used)
+    and used.yaw == terms.setting.yaw
+    and used.power == terms.setting.power
+}
+
 pub data OwnerShare { owner: Text, wh: Int }
 
 // `shaded_by` is who caused this owner's loss, and `shaded` is the losses that they caused. Both
-// include the owner, if their turbines shade each other.
+// include the owner, if their turbines shade each other. `net_cents` is the change in their
+// balance.
 pub type Summary {
   pub readonly day: Int,
   pub readonly output_wh: Int,
@@ -76,13 +131,22 @@ pub type Summary {
   pub readonly shaded_by: List<OwnerShare>,
   pub readonly shaded: List<OwnerShare>,
   pub readonly sales_cents: Int,
+  pub readonly to_receive: List<Payment>,
+  pub readonly to_pay: List<Payment>,
+  pub readonly net_cents: Int,
 }
   claim @shaded_by.sum(share => share.wh) == @loss_wh
 
 pub Summary is Json, store.Row, Equal
 
 // `shaded` has the loss that this owner caused each owner, by name.
-pub fn Summary.new(day: Int, turbines: [TurbineDay], shaded: Map<Text, Int>) -> Summary {
+pub fn Summary.new(
+  day: Int,
+  turbines: [TurbineDay],
+  shaded: Map<Text, Int>,
+  to_receive: [Payment],
+  to_pay: [Payment],
+) -> Summary {
   claim result.loss_wh == turbines.sum(each => each.loss_wh)
 
   var blamed = Map<Text, Int>()
@@ -105,6 +169,11 @@ pub fn Summary.new(day: Int, turbines: [TurbineDay], shaded: Map<Text, Int>) -> 
     shaded_by: largest_first(blamed),
     shaded: largest_first(shaded),
     sales_cents: sales_cents(output_wh),
+    to_receive,
+    to_pay,
+    net_cents: sales_cents(output_wh)
+      + to_receive.sum(each => each.cents)
+      - to_pay.sum(each => each.cents),
   }
 }
 

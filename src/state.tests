@@ -8,7 +8,7 @@ const free_plot = Plot { column: 6, row: 5 }
 const anns_turbine = Turbine { owner: "ann", spot: Spot { x: 4_400, y: 4_400 } }
 
 fn empty_report(day: Int) -> Report {
-  Report { summary: report.Summary(day, [], Map()), weather: [], turbines: [] }
+  Report { summary: report.Summary(day, [], Map(), [], []), weather: [], turbines: [] }
 }
 
 fn add_report(edit state: State, owner: Str, day: Int) {

@@ -1,0 +1,33 @@
+// A deal: one owner promises a setting for one turbine in one wind, and a neighbor pays by the
+// hour.
+import json { Json }
+import ./rotor { Setting }
+import ./turbine { TurbineNumber }
+import ./wind { Direction }
+
+// The top price is several times what a turbine can earn in an hour.
+pub type HourlyCents = Int where 1 <= it <= 100_000
+pub type Days = Int where 1 <= it <= 365
+
+pub data Terms {
+  turbine: TurbineNumber,
+  from: Direction,
+  setting: Setting,
+  cents_per_hour: HourlyCents,
+  days: Days,
+}
+
+pub Terms is Json
+
+// The payee owns the turbine. `first_day` is none while the deal is only an offer.
+pub data Deal {
+  terms: Terms,
+  payer: Text,
+  payee: Text,
+  offered_by_payer: Bool,
+  first_day: Int? = none,
+}
+
+pub fn Deal.runs_on(self, day: Int) -> Bool {
+  @first_day is some(first) and first <= day < first + @terms.days
+}
