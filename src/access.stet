@@ -2,6 +2,7 @@
 import error
 import server/http { SignedIn }
 import server/private_rows { Private }
+import ./deal { Deal }
 import ./land { Plot }
 import ./report { Report }
 import ./state { State }
@@ -30,4 +31,28 @@ pub fn read_report(caller: SignedIn<Text>, stored: Private<Report>) -> Report? {
   claim (result is not none) == (stored.owner == caller.id)
 
   stored.read(private_rows.read_as(caller.id))
+}
+
+// Other people's deals get 404, as if they didn't exist.
+pub fn own_deal(state: State, member: Str, id: Str) -> Deal {
+  claim if succeeds { result.payer == member or result.payee == member }
+
+  deal = error.found(state.deals.get(id))
+  if not deal.has_party(member) { fail error.not_found() }
+  deal
+}
+
+pub fn require_party(deal: Deal, member: Str) {
+  if not deal.has_party(member) {
+    fail error.forbidden(
+      "Only a turbine's owner may ask someone else to pay.",
+      code: "not_your_turbine",
+    )
+  }
+}
+
+pub fn require_recipient(deal: Deal, member: Str) {
+  if deal.offered_to() != member {
+    fail error.forbidden("That's your own offer.", code: "own_offer")
+  }
 }

@@ -38,11 +38,13 @@ pub fn add_routes(edit router: http.Router<Text>) {
 fn play_day(edit state: State, edit tx: Tx) {
   var rng = random.new(Random.below(Int.max_value()))
   hours = weather.draw_hours(edit rng, state.forecast)
-  for owner, report in day.play(state.day, hours, state.layout()) {
+  running = state.deals.all_by(it => it.last_day).to_list()
+  for owner, report in day.play(state.day, hours, state.layout(), running) {
     state.add_to_balance(owner, report.summary.net_cents)
     state.reports.insert((owner, state.day), Private(owner, report))
   }
 
+  for id in state.deals.all_with_key(it => it.last_day, state.day).keys() { state.deals.remove(id) }
   tx.log_after_commit("played day {state.day}")
   state.day += 1
   state.forecast = weather.draw_forecast(edit rng)

@@ -28,6 +28,20 @@ pub data Deal {
   first_day: Int? = none,
 }
 
+pub fn Deal.is_offer(self) -> Bool { @first_day is none }
+
+pub fn Deal.has_party(self, owner: Str) -> Bool { owner == @payer or owner == @payee }
+
+pub fn Deal.offered_by(self) -> Str {
+  if @offered_by_payer { @payer } else { @payee }
+}
+
+pub fn Deal.offered_to(self) -> Str {
+  if @offered_by_payer { @payee } else { @payer }
+}
+
+pub fn Deal.last_day(self) -> Int? { @first_day.map(first => first + @terms.days - 1) }
+
 pub fn Deal.runs_on(self, day: Int) -> Bool {
   @first_day is some(first) and first <= day < first + @terms.days
 }

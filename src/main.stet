@@ -14,6 +14,7 @@ import server/saved_state_disk
 import ./access
 import ./accounts
 import ./calendar { Calendar }
+import ./deals
 import ./plateau
 import ./plots
 import ./reports
@@ -26,6 +27,7 @@ claim never uses private_rows.read_as except [access.read_report]
 fn add_routes(edit router: http.Router<Text>) {
   accounts.add_routes(edit router)
   calendar.add_routes(edit router)
+  deals.add_routes(edit router)
   plateau.add_routes(edit router)
   plots.add_routes(edit router)
   reports.add_routes(edit router)

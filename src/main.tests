@@ -26,6 +26,23 @@ fn build(owner: TestClient, x: Int, y: Int) -> Reply {
   owner.post("/turbines", json.object().put("x", x).put("y", y).finish())
 }
 
+// Offers 5 euros an hour for that turbine to turn aside in a northwest wind.
+fn offer(by: TestClient, turbine: Int, days: Int = 1, payer: Str? = none, yaw: Int = 20) -> Reply {
+  terms = json.object()
+    .put("turbine", turbine)
+    .put("from", "NW")
+    .object("setting", json.object().put("yaw", yaw))
+    .put("cents_per_hour", 500)
+    .put("days", days)
+  var body = json.object().object("terms", terms)
+  if payer is some(name) { body = body.put("payer", name) }
+  by.post("/deals", body.finish())
+}
+
+fn accept(by: TestClient, offered: Reply) -> Reply {
+  by.post("/deals/{offered.text_at("id")}/accept", "")
+}
+
 fn balance(name: Str) -> Int {
   standings = json.parse(anonymous().get("/plateau").body)
   for standing in standings.at("standings").items() {
@@ -52,8 +69,17 @@ fn set_up_customer(name: Str) -> Customer {
   _ = owner.put("/turbines/{number}/settings", `{"settings":{"W":{"yaw":20},"E":{"power":50}}}`)
   _ = owner.put("/turbines/{number}/settings/NW", `{"yaw":-10}`)
   _ = owner.delete("/turbines/{build(owner, x, 4_660).int_at("number")}")
+
+  partner = sign_up("{name}-partner")
+  _ = claim_plot(partner, if home == "F6" { "E6" } else { "H6" })
+  _ = accept(owner, offer(partner, number, days: 9))
+  _ = partner.delete("/deals/{offer(owner, number, payer: "{name}-partner").text_at("id")}")
+  _ = offer(partner, number, yaw: 10)
   wait(1m)
-  Customer { people: [owner], leavers: [(leaver, leaver.new_request("POST", "/logout", ""))] }
+  Customer {
+    people: [owner, partner],
+    leavers: [(leaver, leaver.new_request("POST", "/logout", ""))],
+  }
 }
 
 const shared_routes: List<access_test.Exception> = [
@@ -61,6 +87,13 @@ const shared_routes: List<access_test.Exception> = [
   :shared("GET /plateau"),
   :shared("GET /turbines"),
   :shared("GET /turbines/:number"),
+
+  // A plot that one owner gave up is anyone's to claim.
+  :shared_input("POST /plots", "plot"),
+
+  // Anyone may make an offer for a neighbor's turbine, or ask a neighbor to pay.
+  :shared_input("POST /deals", "turbine"),
+  :shared_input("POST /deals", "payer"),
 
   // A report's numbers depend on the neighbors, and it names them.
   :shared_reply("GET /reports"),
@@ -234,5 +267,114 @@ test "whatever fails, each day is reported and paid exactly once" with scenarios
     }
 
     expect balance("bo") == earned - 300_000
+  })
+}
+
+// The hours of a report in which the wind was northwest and its first turbine was turned aside.
+fn hours_turned_aside(report: Reply) -> List<Int> {
+  List.filled_by(24, at => at).filter(at => {
+    report.text_at("weather.{at}.from") == "NW"
+      and report.json_at("turbines.0.hours.{at}.used") == `{"yaw":20,"power":100}`
+  })
+}
+
+test "a kept promise is paid for on the deal's days, and then the deal ends" with scenarios {
+  with_short_days(() => {
+    (ann, bo) = neighbors()
+    deal = accept(ann, offer(bo, 1))
+    expect deal.text_at("status") == "running" and deal.json_at("is_in_table") == "false"
+    expect deal.int_at("first_day") == 1 and deal.int_at("last_day") == 1
+    _ = ann.put("/turbines/1/settings/NW", `{"yaw":20}`)
+    expect bo.get("/deals").json_at("deals.0.is_in_table") == "true"
+
+    wait(1m)
+    (anns, bos) = (ann.get("/reports/1"), bo.get("/reports/1"))
+    hours = hours_turned_aside(anns)
+    expect not hours.is_empty() and bos.json_at("summary.to_pay.0.hours") == json.encode(hours)
+    expect anns.json_at("summary.to_receive") == bos.json_at("summary.to_pay")
+    expect balance("ann") == anns.int_at("summary.sales_cents") + 500 * hours.size - 300_000
+    expect balance("bo") == bos.int_at("summary.sales_cents") - 500 * hours.size - 300_000
+    expect bo.get("/deals").int_at("deals.size") == 0
+
+    wait(1m)
+    expect bo.get("/reports/2").int_at("summary.to_pay.size") == 0
+  })
+}
+
+test "a promise that's taken back before the day is played earns nothing" with scenarios {
+  with_short_days(() => {
+    (ann, bo) = neighbors()
+    _ = ann.put("/turbines/1/settings/NW", `{"yaw":20}`)
+    expect accept(bo, offer(ann, 1, payer: "bo")).status() == 200
+    _ = ann.put("/turbines/1/settings/NW", `{"yaw":0}`)
+    wait(1m)
+    expect bo.get("/reports/1").int_at("summary.to_pay.0.cents") == 0
+  })
+}
+
+test "a deal is between two landowners, and is theirs alone" with scenarios {
+  with_server(() => {
+    (ann, bo) = neighbors()
+    cy = sign_up("cy")
+    expect refusal(offer(cy, 1)) == (409, "payer_has_no_land")
+    expect refusal(offer(ann, 1, payer: "nobody")) == (409, "payer_has_no_land")
+    expect refusal(offer(cy, 1, payer: "bo")) == (403, "not_your_turbine")
+    expect refusal(offer(ann, 1)) == (400, "needs_payer")
+    expect refusal(offer(bo, 9)) == (409, "no_such_turbine")
+
+    (first, second) = (offer(bo, 1), offer(bo, 1, days: 2))
+    path = "/deals/{first.text_at("id")}"
+    expect [cy.get(path), cy.delete(path), accept(cy, first)].all(reply => reply.status() == 404)
+    expect cy.get("/deals").int_at("deals.size") == 0
+    expect refusal(accept(bo, first)) == (403, "own_offer")
+    expect accept(ann, first).status() == 200
+    expect refusal(accept(ann, second)) == (409, "already_paid_for")
+    expect refusal(bo.delete(path)) == (409, "already_accepted")
+  })
+}
+
+test "a deal ends if its turbine is taken down or its payer leaves" with scenarios {
+  with_short_days(() => {
+    (ann, bo) = neighbors()
+    _ = accept(ann, offer(bo, 1, days: 9))
+    expect each(ann.new_request("DELETE", "/turbines/1", ""), bo.new_request("DELETE", "/me", ""))
+        .send()
+        .status()
+      == 204
+    wait(1m)
+    expect ann.get("/deals").int_at("deals.size") == 0 and next_day() == 2
+  })
+}
+
+test "an offer that's accepted and withdrawn at once ends up one or the other" with scenarios {
+  with_server(() => {
+    (ann, bo) = neighbors()
+    path = "/deals/{offer(bo, 1).text_at("id")}"
+    calls = [ann.new_request("POST", "{path}/accept", ""), bo.new_request("DELETE", path, "")]
+    statuses = simulate(only: [], () => tasks.map_index(2, i => calls[i].send().status()))
+    expect (statuses[0], statuses[1], bo.get(path).status()) is (200, 409, 200) | (404, 204, 404)
+  })
+}
+
+test "a payer still owes after giving up their turbines and land" with scenarios {
+  with_short_days(() => {
+    (ann, bo) = neighbors()
+    _ = ann.put("/turbines/1/settings/NW", `{"yaw":20}`)
+    _ = accept(ann, offer(bo, 1))
+    expect bo.delete("/turbines/2").status() == 204 and bo.delete("/plots/G6").status() == 204
+    wait(1m)
+    owed = 500 * hours_turned_aside(ann.get("/reports/1")).size
+    expect owed > 0 and bo.get("/reports/1").int_at("summary.net_cents") == -owed
+  })
+}
+
+test "an owner has at most 100 open offers and 100 running deals" with scenarios {
+  with_server(() => {
+    (ann, bo) = neighbors()
+    offers = List.filled_by(100, i => offer(bo, 1, yaw: i % 61 - 30))
+    expect refusal(offer(bo, 1)) == (409, "too_many_offers")
+    for offered in offers[..61] { expect accept(ann, offered).status() == 200 }
+    for yaw in -19..=19 { expect accept(bo, offer(ann, 2, yaw: yaw)).status() == 200 }
+    expect refusal(accept(bo, offer(ann, 2, yaw: 20))) == (409, "too_many_deals")
   })
 }

@@ -3,6 +3,7 @@ import server/private_rows { Private }
 import server/saved_state { Tx }
 import server/store
 import ./day { Layout }
+import ./deal { Deal }
 import ./land { Plot }
 import ./report { Report }
 import ./turbine { Turbine, TurbineNumber }
@@ -29,12 +30,45 @@ pub TurbineIndexes is store.Indexes<TurbineNumber, Turbine> {
   }
 }
 
+pub data DealIndexes {
+  party: store.Index<Text>,
+  turbine: store.Index<TurbineNumber>,
+  offers_from: store.Index<Text>,
+
+  // These have only the deals that are running.
+  running_for: store.Index<Text>,
+  last_day: store.Index<Int>,
+  promise: store.Index<(Text, TurbineNumber, Text, Int, Int)>,
+}
+
+pub DealIndexes is store.Indexes<Text, Deal> {
+  fn add_keys(edit self, _id: Text, deal: Deal) {
+    terms = deal.terms
+    @party.add(deal.payer)
+    @party.add(deal.payee)
+    @turbine.add(terms.turbine)
+    if deal.last_day() is some(last_day) {
+      @running_for.add(deal.payer)
+      @running_for.add(deal.payee)
+      @last_day.add(last_day)
+
+      // So that nobody pays twice for the same hour.
+      @promise.add_unique(
+        (deal.payer, terms.turbine, terms.from.name, terms.setting.yaw, terms.setting.power)
+      )
+    } else {
+      @offers_from.add(deal.offered_by())
+    }
+  }
+}
+
 // Throughout, an owner is identified by their member id.
 pub type State {
   pub owners: store.Table<Text, Owner> = store.Table(),
   pub plots: store.Table<Plot, Text, store.InMemory, PlotIndexes> = store.Table(),  // Their owners.
   pub turbines: store.Table<TurbineNumber, Turbine, store.InMemory, TurbineIndexes> = store.Table(),
   pub turbines_built: Int = 0,
+  pub deals: store.Table<Text, Deal, store.InMemory, DealIndexes> = store.Table(),
   pub day: Int = 1,  // The next to be played.
   pub forecast: Wind = Wind { from: :nw, speed: 8 },
   // By owner and day.
@@ -61,22 +95,38 @@ pub fn State.add_to_balance(edit self, id: Str, cents: Int) {
   @owners.put(id, owner)
 }
 
+// The turbine's deals and offers end with it.
+pub fn State.remove_turbine(edit self, number: TurbineNumber) {
+  for id in @deals.all_with_key(it => it.turbine, number).keys() { @deals.remove(id) }
+  @turbines.remove(number)
+}
+
 pub fn State.layout(self) -> Layout {
-  turbines = @turbines.all().to_map()
-  names = Map.of(turbines.values(), turbine => (turbine.owner, @owner(turbine.owner).name))
-  Layout { turbines, names }
+  // Every owner is named, since one who has no turbine may still pay for a deal.
+  names = Map.of(@owners.all().to_list(), ((id, owner)) => (id, owner.name))
+  Layout { turbines: @turbines.all().to_map(), names }
 }
 
 // Deletes a removed member's rows, and returns true if it may have left some of their reports for
 // another call. The library calls it as that member.
 pub fn State.remove_member(edit self, edit tx: Tx, _member_id: Str) -> Bool {
   // A new table won't compile until it's listed here.
-  State { owners: _, plots: _, turbines: _, turbines_built: _, day: _, forecast: _, reports: _ } =
-    self
+  State {
+    owners: _,
+    plots: _,
+    turbines: _,
+    turbines_built: _,
+    deals: _,
+    day: _,
+    forecast: _,
+    reports: _,
+  } = self
+
   for number in @turbines.all_with_key(it => it.owner, tx.user_id).keys() {
-    @turbines.remove(number)
+    @remove_turbine(number)
   }
 
+  for id in @deals.all_with_key(it => it.party, tx.user_id).keys() { @deals.remove(id) }
   for plot in @plots.all_with_key(it => it.owner, tx.user_id).keys() { @plots.remove(plot) }
   @owners.remove(tx.user_id)
   @reports.remove_range(:under(tx.user_id), limit: reports_per_batch).size == reports_per_batch
@@ -90,7 +140,7 @@ pub State is saved_state.Stored {
   // saved.
   fn rules(before: State, after: State, edit tx: Tx) {
     // A new table won't compile until it's listed here.
-    State { owners, plots, turbines, turbines_built: _, day, forecast: _, reports } = after
+    State { owners, plots, turbines, turbines_built: _, deals, day, forecast: _, reports } = after
 
     own_plots = plots.all_old_rows(before.plots, owner => owner == tx.user_id)
       and plots.all_new_values(before.plots, owner => owner, owner => owner == tx.user_id)
@@ -109,6 +159,18 @@ pub State is saved_state.Stored {
 
     tx.guard_rule("a turbine stands on its owner's land", on_own_land)
 
+    deals_are_agreed = deals.all_changes(before.deals, (_, was, now) => {
+      is_fair_step(was, now, after, tx.user_id)
+    })
+
+    tx.guard_rule("a deal is agreed by both parties, and then binds them", deals_are_agreed)
+
+    no_deals_left = turbines.all_changes(before.turbines, (number, _, _) => {
+      turbines.has(number) or deals.count_by(it => it.turbine, number) == 0
+    })
+
+    tx.guard_rule("a deal ends with its turbine", no_deals_left)
+
     plays_a_day = day == before.day + 1 and tx.user_id == ""
     tx.guard_rule("only the service plays days, one at a time", day == before.day or plays_a_day)
 
@@ -124,5 +186,24 @@ pub State is saved_state.Stored {
     })
 
     tx.guard_rule("a report is written as its day is played, and never changes", reports_are_final)
+  }
+}
+
+// Whether a change that's made for `member`, and leaves `after`, may take a deal from `was` to
+// `now`.
+fn is_fair_step(was: Deal?, now: Deal?, after: State, member: Str) -> Bool {
+  match (was, now) {
+    (none, none) => true
+    (none, some(offer)) => offer.is_offer()
+      and offer.offered_by() == member
+      and offer.payer != offer.payee
+      and after.turbines.get(offer.terms.turbine)?.owner == offer.payee
+    (some(offer), some(deal)) => deal == offer
+      or (offer.is_offer()
+        and offer.offered_to() == member
+        and deal == Deal { ..offer, first_day: after.day })
+    (some(deal), none) => (deal.last_day() is some(last) and last < after.day)
+      or not after.turbines.has(deal.terms.turbine)
+      or (deal.has_party(member) and (deal.is_offer() or not after.owners.has(member)))
   }
 }

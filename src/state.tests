@@ -1,6 +1,8 @@
 // These tests break each rule in `State.rules` on purpose. The routes never do, so nothing else
 // would notice if a rule were weakened or removed.
+import ./deal { Terms }
 import ./land { Spot }
+import ./rotor
 
 const anns_plot = Plot { column: 5, row: 5 }
 const empty_plot = Plot { column: 5, row: 6 }
@@ -26,7 +28,10 @@ fn example_state() -> State {
 
 // Returns whether the rules let `user_id` make this edit to the example state.
 fn is_allowed(user_id: Str, make_edit: fn(edit State)) -> Bool {
-  before = example_state()
+  is_allowed_from(example_state(), user_id, make_edit)
+}
+
+fn is_allowed_from(before: State, user_id: Str, make_edit: fn(edit State)) -> Bool {
   var after = copy before, tx = saved_state.fake_tx(user_id, Moment.epoch())
   make_edit(edit after)
   saved_state.run_rules(before, after, edit tx)
@@ -55,6 +60,57 @@ test "a turbine stands on its owner's land" {
   }))
 
   expect not is_allowed("ann", state => state.plots.remove(anns_plot))
+}
+
+const bos_offer = Deal {
+  terms: Terms {
+    turbine: 1,
+    from: :w,
+    setting: rotor.Setting { yaw: 20 },
+    cents_per_hour: 500,
+    days: 1,
+  },
+  payer: "bo",
+  payee: "ann",
+  offered_by_payer: true,
+}
+
+const accepted = Deal { ..bos_offer, first_day: 2 }
+
+fn with_deal(deal: Deal) -> State {
+  var state = example_state()
+  state.deals.put("d", deal)
+  state
+}
+
+test "a deal starts only when one party offers it and the other accepts it as it is" {
+  expect is_allowed("bo", state => state.deals.put("d", bos_offer))
+  expect not is_allowed("ann", state => state.deals.put("d", bos_offer))
+  expect not is_allowed("bo", state => state.deals.put("d", accepted))
+  expect not is_allowed("bo", state => state.deals.put("d", Deal { ..bos_offer, payee: "cy" }))
+
+  offered = with_deal(bos_offer)
+  dearer = Deal { ..accepted, terms: Terms { ..accepted.terms, cents_per_hour: 501 } }
+  backdated = Deal { ..accepted, first_day: 1 }
+  expect is_allowed_from(offered, "ann", state => state.deals.put("d", accepted))
+  expect not is_allowed_from(offered, each("bo", "cy"), state => state.deals.put("d", accepted))
+  for changed in [dearer, backdated] {
+    expect not is_allowed_from(offered, "ann", state => state.deals.put("d", changed))
+  }
+}
+
+test "either party may drop an offer, but a deal lasts until its days or its turbine are gone" {
+  (offered, running) = (with_deal(bos_offer), with_deal(accepted))
+  expect is_allowed_from(offered, each("ann", "bo"), state => state.deals.remove("d"))
+  expect not is_allowed_from(offered, "cy", state => state.deals.remove("d"))
+  expect not is_allowed_from(running, each("ann", "bo", ""), state => state.deals.remove("d"))
+  expect is_allowed_from(running, "", state => {
+    state.deals.remove("d")
+    state.day += 1
+  })
+
+  expect is_allowed_from(running, "ann", state => state.remove_turbine(1))
+  expect not is_allowed_from(running, "ann", state => state.turbines.remove(1))
 }
 
 test "only the service plays days, one at a time" {

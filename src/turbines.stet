@@ -83,7 +83,7 @@ fn refusal(problem: SiteProblem) -> error.Error {
 fn take_down(caller: SignedIn<Text>, request: Request, number: TurbineNumber) -> Response {
   database.write(request, caller, (state, tx) => {
     _ = access.own_turbine(state, tx.user_id, number)
-    state.turbines.remove(number)
+    state.remove_turbine(number)
     http.empty(204)
   })
 }
