@@ -19,6 +19,7 @@ import ./plateau
 import ./plots
 import ./reports
 import ./state { database }
+import ./trials
 import ./turbines
 
 // A saved report can only be read for its owner.
@@ -31,6 +32,7 @@ fn add_routes(edit router: http.Router<Text>) {
   plateau.add_routes(edit router)
   plots.add_routes(edit router)
   reports.add_routes(edit router)
+  trials.add_routes(edit router)
   turbines.add_routes(edit router)
   router.health("/healthz", () => true)
 }

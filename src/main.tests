@@ -86,6 +86,7 @@ const shared_routes: List<access_test.Exception> = [
   // Anyone can see the land, the turbines and the way that they're set.
   :shared("GET /plateau"),
   :shared("GET /turbines"),
+  :shared("POST /trials"),
   :shared("GET /turbines/:number"),
 
   // A plot that one owner gave up is anyone's to claim.
@@ -376,5 +377,27 @@ test "an owner has at most 100 open offers and 100 running deals" with scenarios
     for offered in offers[..61] { expect accept(ann, offered).status() == 200 }
     for yaw in -19..=19 { expect accept(bo, offer(ann, 2, yaw: yaw)).status() == 200 }
     expect refusal(accept(bo, offer(ann, 2, yaw: 20))) == (409, "too_many_deals")
+  })
+}
+
+fn try_stopping(by: TestClient, turbine: Int, from: Str) -> Reply {
+  wind = `{"from":"FROM","speed":8}`.replace("FROM", from)
+  change = `{"turbine":NUMBER,"setting":{"power":0}}`.replace("NUMBER", "{turbine}")
+  by.post("/trials", "\{\"wind\":{wind},\"changes\":[{change}]}")
+}
+
+test "a trial shows who would gain and lose, and changes nothing" with scenarios {
+  with_server(() => {
+    (_, bo) = neighbors()
+    trial = try_stopping(bo, 1, "NW")
+    expect trial.text_at("effects.0.owner") == "bo"
+      and trial.int_at("effects.0.after_wh") == 1_154_019
+    expect trial.json_at("effects.1")
+      == `{"owner":"ann","before_wh":1154019,"after_wh":0,"gain_cents":-6924}`
+    expect trial.int_at("gain_cents") == trial.int_at("effects.0.gain_cents") - 6_924
+
+    expect try_stopping(bo, 1, "SW").int_at("effects.size") == 1
+    expect refusal(try_stopping(bo, 9, "NW")) == (409, "no_such_turbine")
+    expect bo.get("/turbines/1").json_at("settings") == `{}`
   })
 }

@@ -1,0 +1,58 @@
+// The route for asking what other settings would be worth, and to whom, before bargaining.
+import error
+import json { Json }
+import server/http { Request, SignedIn }
+import server/verbs { Verbs }
+import ./day { Layout }
+import ./rotor { Setting }
+import ./state { database }
+import ./turbine { TurbineNumber }
+import ./wind { Wind }
+
+pub fn add_routes(edit router: http.Router<Text>) {
+  // allow(mass-assignment): the sender chooses the whole wind, and a trial saves nothing.
+  router.read("POST /trials", try_settings)
+}
+
+data Change is Json { turbine: TurbineNumber, setting: Setting }
+data Trial is Json { wind: Wind, changes: List<Change> }
+
+data Effect is Json { owner: Text, before_wh: Int, after_wh: Int, gain_cents: Int }
+
+// `effects` has each owner whose output would change, with the one who gains most first.
+data TrialResult is Json { gain_cents: Int, effects: List<Effect> }
+
+// Plays one hour with the tables as they are, and again with the changes. It saves nothing, so the
+// changes may be to anyone's turbines.
+fn try_settings(_: SignedIn<Text>, request: Request, trial: Trial) -> TrialResult {
+  database.read(request, state => {
+    layout = state.layout()
+    before = day.play(state.day, [trial.wind], layout)
+    after = day.play(state.day, [trial.wind], with_changes(layout, trial))
+    effects = before.filter_map((owner, was) => {
+      now = after.get(owner) else panic("the same owners have turbines")
+      if now.summary.output_wh == was.summary.output_wh { return none }
+      Effect {
+        owner: layout.name_of(owner),
+        before_wh: was.summary.output_wh,
+        after_wh: now.summary.output_wh,
+        gain_cents: now.summary.sales_cents - was.summary.sales_cents,
+      }
+    })
+
+    TrialResult {
+      gain_cents: effects.sum(effect => effect.gain_cents),
+      effects: effects.sorted_by(effect => -effect.gain_cents),
+    }
+  })
+}
+
+fn with_changes(take layout: Layout, trial: Trial) -> Layout {
+  for change in trial.changes {
+    edit turbine = layout.turbines.get(change.turbine)
+      else fail error.conflict("There's no such turbine.", code: "no_such_turbine")
+    turbine.settings[trial.wind.from] = change.setting
+  }
+
+  layout
+}
