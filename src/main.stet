@@ -15,6 +15,7 @@ import ./access
 import ./accounts
 import ./calendar { Calendar }
 import ./deals
+import ./map
 import ./plateau
 import ./plots
 import ./reports
@@ -29,6 +30,7 @@ fn add_routes(edit router: http.Router<Text>) {
   accounts.add_routes(edit router)
   calendar.add_routes(edit router)
   deals.add_routes(edit router)
+  map.add_routes(edit router)
   plateau.add_routes(edit router)
   plots.add_routes(edit router)
   reports.add_routes(edit router)

@@ -85,6 +85,7 @@ fn set_up_customer(name: Str) -> Customer {
 const shared_routes: List<access_test.Exception> = [
   // Anyone can see the land, the turbines and the way that they're set.
   :shared("GET /plateau"),
+  :shared("GET /map.svg"),
   :shared("GET /turbines"),
   :shared("POST /trials"),
   :shared("GET /turbines/:number"),
@@ -399,5 +400,19 @@ test "a trial shows who would gain and lose, and changes nothing" with scenarios
     expect try_stopping(bo, 1, "SW").int_at("effects.size") == 1
     expect refusal(try_stopping(bo, 9, "NW")) == (409, "no_such_turbine")
     expect bo.get("/turbines/1").json_at("settings") == `{}`
+  })
+}
+
+test "the map shows the forecast's wind or a chosen one, and escapes names" with scenarios {
+  with_server(() => {
+    expect anonymous().get("/map.svg").status() == 200
+    _ = neighbors()
+    _ = claim_plot(sign_up("<b>"), "E5")
+    picture = anonymous().get("/map.svg")
+    expect picture.header("content-type").starts_with("image/svg+xml")
+    expect picture.contains("wind from NW at 8.00 m/s") and picture.body.contains("E5 &lt;b&gt;")
+    expect picture.contains("Turbine 1: 1154 kW") and not picture.contains("Turbine 2: 1154 kW")
+    expect anonymous().get("/map.svg?from=SE&speed=11").contains("Turbine 2: 3000 kW")
+    expect anonymous().get("/map.svg?speed=41").status() == 400
   })
 }
