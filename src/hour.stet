@@ -39,7 +39,7 @@ pub fn play(wind: Wind, turbines: [Placed]) -> List<Outcome> {
 
 fn outcome_of(wind: Wind, air: Flow) -> Outcome {
   proved require air.speed <= wind.speed and (air.speed == wind.speed or not air.shades.is_empty())
-  claim result.number == air.turbine.number
+  claim result.number == air.turbine.number and result.speed == air.speed
   claim result.used == rotor.setting_used(air.turbine.wanted, wind, air.speed)
   claim result.output_wh + result.loss_wh == rotor.output_wh(air.turbine.wanted, wind, wind.speed)
   claim result.blames.map(blame => blame.source) == air.shades.map(shade => shade.source)

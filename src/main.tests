@@ -416,3 +416,12 @@ test "the map shows the forecast's wind or a chosen one, and escapes names" with
     expect anonymous().get("/map.svg?speed=41").status() == 400
   })
 }
+
+test "the server won't start with a day that's too short, too long or uneven" with scenarios {
+  length = each("0s", "1500ms", "25h")
+  scenarios.run(main, autostart: false, settings: ["DAY_LENGTH={length}"], () => {
+    since = scenarios.checkpoint()
+    start([])
+    expect since.exit_codes() == [2]
+  })
+}

@@ -37,6 +37,7 @@ pub fn TurbineDay.new(
   owner_name: pure fn(TurbineNumber) -> Text,
 ) -> TurbineDay {
   claim result.number == number and result.hours.size == outcomes.size
+  claim result.loss_wh == outcomes.sum(each => each.loss_wh)
   claim every at, outcome in outcomes { result.hours[at].used == outcome.used }
 
   var blamed = Map<TurbineNumber, Int>()

@@ -144,11 +144,14 @@ pub State is saved_state.Stored {
 
     own_plots = plots.all_old_rows(before.plots, owner => owner == tx.user_id)
       and plots.all_new_values(before.plots, owner => owner, owner => owner == tx.user_id)
-    tx.guard_rule("a member can only claim a free plot, or give up their own", own_plots)
+    kept_own_plots =
+      tx.keeps_rule("a member can only claim a free plot, or give up their own", own_plots)
+    proved require kept_own_plots
 
     own_turbines = turbines.all_old_rows(before.turbines, turbine => turbine.owner == tx.user_id)
       and turbines.all_new_values(before.turbines, turbine => turbine.owner, id => id == tx.user_id)
-    tx.guard_rule("a member can only change their own turbines", own_turbines)
+    kept_own_turbines = tx.keeps_rule("a member can only change their own turbines", own_turbines)
+    proved require kept_own_turbines
 
     on_own_land = turbines.all_changes(before.turbines, (_, _, saved) => {
       if saved is some(turbine) { plots.get(turbine.spot.plot()) == turbine.owner } else { true }
