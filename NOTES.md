@@ -5,8 +5,12 @@
   is part of the reported loss, so an owner can appear in their own list of those to blame.
 - **Does a deal force the setting?** Here it doesn't. The turbine's owner keeps control of its table,
   and a broken promise simply earns nothing.
+- **When does a change take effect?** Here all 24 hours are played at the day's end, with the
+  turbines, tables and deals as they stand then. So a change counts for the whole of the current day.
+- **What may neighbors see?** Here turbines, tables and balances are public, since bargaining needs
+  them. So a close watcher of balances could work out roughly what a deal pays.
 - **Who may join?** Here anyone who can reach the service may. Nothing stops one person from opening
-  several accounts, to hold more land or to pay themselves.
+  several accounts, to hold more land or to pay themselves, and an idle owner keeps their land.
 
 ## What must always hold
 1. My turbine is never slowed by one that stands downwind of it, or level with it.
@@ -16,3 +20,22 @@
 5. Nobody else can change my plots, my turbines or their settings.
 6. Each day is played and paid once, and its report never changes.
 7. Nobody else sees my reports, and only its two parties see a deal.
+
+## Other rules
+- A balance may be negative, and nothing is refused for lack of money. It stays with an owner who
+  gives up all their land, and so do the deals that they pay for.
+- If enough plots are given up, the outer ring closes to new claims again. Its owners keep theirs.
+- Taking a turbine down refunds nothing. Its number is never used again.
+- Turbines that are less than a meter apart along the wind count as level.
+- A day's sales are rounded down to a cent. Each hour's blame is within a watt-hour of exact.
+- An owner gets a report for each day on which they have a turbine or a running deal.
+- A report keeps the names that owners had that day, even if they've since left.
+- Deleting an account removes its plots, turbines, deals, balance and reports within moments.
+- An offer lasts until it's accepted, declined or withdrawn, or its turbine is taken down. A deal
+  or an offer that has ended gets 404, and the reports are its only record.
+- An offer's payer has to own a plot when it's made.
+- Several neighbors may pay for the same promise, but one neighbor can't pay for it twice at once.
+- A promise to stop a turbine earns nothing in an hour when it would have been parked anyway.
+- An owner may have made at most 100 open offers, and be a party to at most 100 running deals.
+- If the server is down at the end of several days, it plays just one when it's back, and no day's
+  number is skipped.

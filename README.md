@@ -1,4 +1,115 @@
 # Stealing the Wind
 
-A game of neighboring wind farms, served over HTTP. SPEC.md describes it, and NOTES.md lists its
-rules.
+A game of neighboring wind farms on the Páramo de Valdecierzo, served as a JSON API. Every turbine
+leaves slower air behind it. Angling a rotor pushes that wake aside, which costs its owner a little
+and may gain a neighbor a lot, so owners bargain over who turns aside. The richest owner leads.
+
+## Running it
+
+    stet build
+    DAY_LENGTH=30s tmp/main
+
+| Setting | Default | |
+|-|-|-|
+| `DAY_LENGTH` | `24h` | How often a day is played, in whole seconds from `1s` to `24h`. By default that's at midnight UTC |
+| `HOST`, `PORT` | `127.0.0.1`, `8080` | Where it listens |
+| `DATA` | `data` | The folder for its data. Reports are kept for good, at about 0.6 MB a day on a full plateau |
+
+## A first game
+Ana builds a turbine, and Bo builds one southeast of it, where the usual wind puts it in her wake.
+
+```sh
+field() { sed -E "s/.*\"$1\":\"([^\"]*)\".*/\1/"; }
+join() { curl -s 127.0.0.1:8080/join --json "{\"name\":\"$1\",\"password\":\"a long password\"}" | field token; }
+call() { curl -s -w '\n' -H "Authorization: Bearer $1" -X "$2" "127.0.0.1:8080$3" ${4:+--json} ${4:+"$4"}; }
+ANA=$(join ana); BO=$(join bo)
+
+call $ANA POST /plots '{"plot":"F7"}'
+call $ANA POST /turbines '{"x":4600,"y":5000}'
+call $BO POST /plots '{"plot":"G6"}'
+call $BO POST /turbines '{"x":5040,"y":4620}'
+
+# If Ana turned 20 degrees aside, she'd lose 8 euros an hour, and Bo would gain 21.
+call $BO POST /trials '{"wind":{"from":"NW","speed":8},"changes":[{"turbine":1,"setting":{"yaw":20}}]}'
+
+# So he offers her 14. She accepts, and sets her table to keep the promise.
+DEAL=$(call $BO POST /deals '{"terms":{"turbine":1,"from":"NW","setting":{"yaw":20},"cents_per_hour":1400,"days":30}}' | field id)
+call $ANA POST /deals/$DEAL/accept
+call $ANA PUT /turbines/1/settings/NW '{"yaw":20}'
+
+sleep 30
+call $BO GET /reports
+```
+
+Open http://127.0.0.1:8080/map.svg in a browser to see the wakes.
+
+## The rules
+- **Land.** The plateau is 12 by 12 plots of 800 m, from A1 in the southwest to L12. `x` is meters
+  east of that corner, and `y` is meters north. Each owner may claim three plots. The middle 4 by 4
+  are open first, and another ring opens whenever three quarters of the open land is owned.
+- **Turbines** cost €3,000. A plot holds three, 240 m apart and 120 m from its edges. Each has a
+  120 m rotor and makes up to 3 MW, which it reaches at 11 m/s. It's parked if the air that reaches
+  it is under 3 m/s, or in a storm of 25 m/s. Output sells for 6 cents a kWh.
+- **Settings.** A turbine's table has a setting for any of the 16 compass points that the wind may
+  come from. `yaw` is -30 to 30 degrees, and a positive one pushes the wake to the right, looking
+  downwind. `power` is 0 to 100 percent, and taking less leaves a weaker wake. They default to 0 and
+  100. In a gale of 15 m/s or more, a rotor faces the wind whatever its table says.
+- **Days.** Each has 24 hours of weather, which stray at most two compass points and 3 m/s from the
+  forecast. The wind is usually from about northwest.
+- **Loss** is how much more a turbine would have made, with the same table, alone on the plateau.
+  It's blamed on the turbines whose wakes it stood in, by the square of each wake's depth there.
+- **Deals.** A deal names a turbine, a wind direction, a setting, a price (up to €1,000 an hour) and
+  a number of days (up to 365). Either side may offer it. Once the other accepts, it starts with the
+  next day to be played, and can't be canceled, though it ends if the turbine is taken down or either
+  party deletes their account. It pays for each hour in which that wind blew and the turbine really
+  used exactly that setting.
+
+## Routes
+Send the token from `/join` or `/login` as `Authorization: Bearer TOKEN`, except to the routes marked
+public. A refusal has an `error` code and a `message`. Energy is in watt-hours, money in cents, and
+speed in m/s.
+
+| Route | |
+|-|-|
+| `POST /join`, `POST /login` | Public. `{name, password}` |
+| `POST /logout`, `DELETE /me` | Deleting the account needs `{password}` ten minutes after logging in |
+| `GET /plateau` | Public. The day, when it ends, its forecast, the standings and the open plots |
+| `GET /map.svg?from=NW&speed=8` | Public. A picture of the wakes, by default in the forecast's wind |
+| `POST /plots`, `DELETE /plots/:plot` | Claim `{plot}`, or give up an empty one |
+| `GET /turbines`, `GET /turbines/:number` | Public. Where they stand, and their tables |
+| `POST /turbines`, `DELETE /turbines/:number` | Build at `{x, y}`, or take one down |
+| `PUT /turbines/:number/settings` | Replace the table, as in `{"settings":{"NW":{"yaw":20},"W":{"power":80}}}` |
+| `PUT /turbines/:number/settings/:from` | Set one direction to `{yaw, power}` |
+| `POST /trials` | Who would gain and lose in one hour of `wind`, with `changes` to anyone's settings |
+| `POST /deals` | Offer to pay on `{terms}`. For your own turbine, add the name of the `payer` |
+| `POST /deals/:id/accept`, `DELETE /deals/:id` | Accept an offer, or decline or withdraw it |
+| `GET /deals`, `GET /deals/:id` | Your offers and running deals |
+| `GET /reports` | Your output, loss, who shaded you, whom you shaded, and payments, latest day first |
+| `GET /reports/:day` | The same for one day, with the weather and each turbine's hours, numbered from 0 |
+
+`GET /deals` and `GET /reports` take `limit` (up to 100), and `from`, which is the last page's `next`.
+
+## What's proved, and what isn't
+Proved, for every input:
+- In any hour, a turbine is slowed only by wakes from turbines that stand strictly upwind of it,
+  and only those are blamed. Slower air never gives more output.
+- The blame adds up exactly to the loss: for a turbine's hour, for its day, and for an owner's day.
+  Each hour's shares are within a watt-hour of their exact proportions.
+- A payment is the deal's price for each hour in which the turbine's report shows the promised
+  wind and setting, and for no other hour.
+- No route changes someone else's plots or turbines.
+- A stored report can only be read for the member that it's saved under.
+
+Checked on every change, which is refused if it breaks one:
+- A deal starts only when one party offers it and the other accepts it unchanged, and it can't be
+  altered or dropped early. Nobody pays for the same promise twice at once.
+- Days are played one at a time, and a saved report never changes.
+
+Only tested:
+- The wake model's numbers, the compass, the weather, and the rules for land and building.
+- Gathering the hours into the right owner's report, matching each deal to its days and its turbine,
+  and moving the balances, so that what one neighbor pays the other gets.
+- That only its parties see a deal, and that a crash neither loses nor repeats a day.
+- A full plateau of 48 owners, 432 turbines and 2,400 deals, where a day takes about 60 ms to play.
+
+NOTES.md has the open questions and the finer rules.
