@@ -45,6 +45,8 @@ fn outcome_of(wind: Wind, air: Flow) -> Outcome {
   claim result.blames.map(blame => blame.source) == air.shades.map(shade => shade.source)
 
   wanted = air.turbine.wanted
+
+  // This is why a loss is never negative.
   proof rotor.slower_air_never_gives_more(wanted, wind, air.speed, wind.speed)
   output_wh = rotor.output_wh(wanted, wind, air.speed)
   loss_wh = rotor.output_wh(wanted, wind, wind.speed) - output_wh

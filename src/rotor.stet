@@ -45,15 +45,9 @@ pub proof fn slower_air_never_gives_more(wanted: Setting, wind: Wind, slow: Spee
 
   prove slow.units * slow.units <= fast.units * fast.units
   prove slow.units * slow.units * slow.units <= fast.units * fast.units * fast.units
-  prove available_wh(slow) <= available_wh(fast)
 
   if setting_used(wanted, wind, slow) is some(used) {
     prove setting_used(wanted, wind, fast) == used
-    prove available_wh(slow) * alignment(used.yaw) <= available_wh(fast) * alignment(used.yaw)
-    spec low = min(available_wh(slow) * alignment(used.yaw) / whole, rated_wh)
-    spec high = min(available_wh(fast) * alignment(used.yaw) / whole, rated_wh)
-    prove low <= high
-    prove low * used.power <= high * used.power
   }
 }
 
