@@ -68,7 +68,7 @@ pub fn play(
   }
 
   var reports = Map<Text, Report>()
-  for owner, parts in by_owner {
+  for owner, parts in take by_owner {
     summary = Summary(day, parts.turbines, parts.shaded, parts.to_receive, parts.to_pay)
     reports[owner] = Report { summary, weather, turbines: parts.turbines }
   }
