@@ -19,6 +19,10 @@ pub type Outcome {
   claim @blames.sum(blame => blame.wh) == @loss_wh
   claim every blame in @blames { blame.wh >= 0 }
 
+pub spec fn Outcome.blamed_on(self, source: TurbineNumber) -> Int {
+  @blames.sum(blame => if blame.source == source { blame.wh } else { 0 })
+}
+
 // Returns an outcome for each turbine, from upwind to downwind.
 pub fn play(wind: Wind, turbines: [Placed]) -> List<Outcome> {
   // Nobody is blamed for the loss at a turbine that they don't stand upwind of.

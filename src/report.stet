@@ -16,6 +16,13 @@ fn sales_cents(output_wh: Int) -> Int { output_wh * cents_per_kwh / 1_000 }
 pub data TurbineHour { speed: Speed, used: Setting?, output_wh: HourWh, loss_wh: HourWh }
 pub TurbineHour is Json { writes_null = true }
 
+pub spec fn TurbineHour.shows(self, outcome: Outcome) -> Bool {
+  @speed == outcome.speed
+    and @used == outcome.used
+    and @output_wh == outcome.output_wh
+    and @loss_wh == outcome.loss_wh
+}
+
 pub data TurbineShare { turbine: TurbineNumber, owner: Text, wh: Int }
 
 pub type TurbineDay {
@@ -38,15 +45,33 @@ pub fn TurbineDay.new(
 ) -> TurbineDay {
   claim result.number == number and result.hours.size == outcomes.size
   claim result.loss_wh == outcomes.sum(each => each.loss_wh)
-  claim every at, outcome in outcomes { result.hours[at].used == outcome.used }
+  claim result.output_wh == outcomes.sum(each => each.output_wh)
+  claim every at, outcome in outcomes { result.hours[at].shows(outcome) }
+
+  // A turbine is listed once, under its owner's name, for just what the hours blamed on it.
+  claim result.shaded_by.all_distinct(share => share.turbine)
+  claim every share in result.shaded_by { share.owner == owner_name(share.turbine) }
+  claim every share in result.shaded_by {
+    share.wh > 0 and share.wh == outcomes.sum(each => each.blamed_on(share.turbine))
+  }
 
   var blamed = Map<TurbineNumber, Int>()
   for done, outcome in outcomes {
     invariant blamed.values().sum() == outcomes[..done].sum(each => each.loss_wh)
+    invariant every _, wh in blamed { wh > 0 }
+    invariant every source: TurbineNumber {
+      (blamed.get(source) else 0) == outcomes[..done].sum(each => each.blamed_on(source))
+    }
 
     for at, blame in outcome.blames {
       invariant blamed.values().sum()
         == outcomes[..done].sum(each => each.loss_wh) + outcome.blames[..at].sum(each => each.wh)
+      invariant every _, wh in blamed { wh > 0 }
+      invariant every source: TurbineNumber {
+        (blamed.get(source) else 0)
+          == outcomes[..done].sum(each => each.blamed_on(source))
+            + outcome.blames[..at].sum(each => if each.source == source { each.wh } else { 0 })
+      }
 
       if blame.wh != 0 { blamed.get_or_insert(blame.source, 0) += blame.wh }
     }
@@ -68,6 +93,15 @@ pub fn TurbineDay.new(
       }
     }),
   }
+}
+
+spec fn TurbineDay.blames(self, name: Str) -> Bool {
+  any share in @shaded_by { share.owner == name }
+}
+
+// How much of this turbine's loss is blamed on the turbines of the owner with that name.
+pub spec fn TurbineDay.blamed_on(self, name: Str) -> Int {
+  @shaded_by.sum(share => if share.owner == name { share.wh } else { 0 })
 }
 
 // What's due under one deal for one day. `hours` lists the hours that earned it.
@@ -122,6 +156,10 @@ spec fn is_kept(terms: Terms, wind: Wind, played: TurbineHour) -> Bool {
 
 pub data OwnerShare { owner: Text, wh: Int }
 
+pub spec fn wh_under(shares: [OwnerShare], name: Str) -> Int {
+  shares.sum(share => if share.owner == name { share.wh } else { 0 })
+}
+
 // `shaded_by` is who caused this owner's loss, and `shaded` is the losses that they caused. Both
 // include the owner, if their turbines shade each other. `net_cents` is the change in their
 // balance.
@@ -150,13 +188,32 @@ pub fn Summary.new(
 ) -> Summary {
   claim result.loss_wh == turbines.sum(each => each.loss_wh)
 
+  // An owner is listed once, for just what the turbines' reports blame on them.
+  claim result.shaded_by.all_distinct(share => share.owner)
+  claim every share in result.shaded_by { turbines.any(each => each.blames(share.owner)) }
+  claim every name: Text {
+    wh_under(result.shaded_by, name) == turbines.sum(each => each.blamed_on(name))
+  }
+
+  claim every name: Text { wh_under(result.shaded, name) == (shaded.get(name) else 0) }
+
   var blamed = Map<Text, Int>()
   for done, turbine in turbines {
     invariant blamed.values().sum() == turbines[..done].sum(each => each.loss_wh)
+    invariant every name, _ in blamed { turbines.any(each => each.blames(name)) }
+    invariant every name: Text {
+      (blamed.get(name) else 0) == turbines[..done].sum(each => each.blamed_on(name))
+    }
 
     for at, share in turbine.shaded_by {
       invariant blamed.values().sum()
         == turbines[..done].sum(each => each.loss_wh) + turbine.shaded_by[..at].sum(each => each.wh)
+      invariant every name, _ in blamed { turbines.any(each => each.blames(name)) }
+      invariant every name: Text {
+        (blamed.get(name) else 0)
+          == turbines[..done].sum(each => each.blamed_on(name))
+            + turbine.shaded_by[..at].sum(each => if each.owner == name { each.wh } else { 0 })
+      }
 
       blamed.get_or_insert(share.owner, 0) += share.wh
     }
@@ -180,6 +237,9 @@ pub fn Summary.new(
 
 fn largest_first(wh_by_owner: Map<Text, Int>) -> List<OwnerShare> {
   claim result.sum(share => share.wh) == wh_by_owner.values().sum()
+  claim result.all_distinct(share => share.owner)
+  claim every share in result { wh_by_owner.has(share.owner) }
+  claim every name: Text { wh_under(result, name) == (wh_by_owner.get(name) else 0) }
 
   shares = wh_by_owner.map((owner, wh) => OwnerShare { owner, wh })
   shares.sorted_by(share => (-share.wh, share.owner[..]))
