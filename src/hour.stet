@@ -23,29 +23,67 @@ pub spec fn Outcome.blamed_on(self, source: TurbineNumber) -> Int {
   @blames.sum(blame => if blame.source == source { blame.wh } else { 0 })
 }
 
+// This is what a turbine whose table asks for `wanted` does in that wind, at the speed that reached
+// it. If that's less than the wind's, some turbine is blamed.
+pub spec fn Outcome.follows(self, wind: Wind, wanted: Setting) -> Bool {
+  @speed <= wind.speed
+    and (@speed == wind.speed or not @blames.is_empty())
+    and @used == rotor.setting_used(wanted, wind, @speed)
+    and @output_wh == rotor.output_wh(wanted, wind, @speed)
+    and @output_wh + @loss_wh == rotor.output_wh(wanted, wind, wind.speed)
+}
+
 // Returns an outcome for each turbine, from upwind to downwind.
 pub fn play(wind: Wind, turbines: [Placed]) -> List<Outcome> {
-  // Nobody is blamed for the loss at a turbine that they don't stand upwind of.
+  claim every number: TurbineNumber {
+    result.count(outcome => outcome.number == number)
+      == turbines.count(turbine => turbine.number == number)
+  }
+
   claim every outcome in result {
-    every blame in outcome.blames {
-      any source in turbines {
-        any victim in turbines {
-          source.number == blame.source
-            and victim.number == outcome.number
-            and flow.is_upwind(wind.from, source, victim)
-        }
-      }
+    any turbine in turbines {
+      turbine.number == outcome.number and outcome.follows(wind, turbine.wanted)
     }
   }
 
-  flow.blow(wind, turbines).map(air => outcome_of(wind, air))
+  // Nobody is blamed for the loss at a turbine that they don't stand upwind of.
+  claim every outcome in result {
+    every blame in outcome.blames { stands_upwind(wind, turbines, blame.source, outcome.number) }
+  }
+
+  flows = flow.blow(wind, turbines)
+  prove every air in flows { turbines.has(air.turbine) }
+  prove every number: TurbineNumber {
+    flows.map(air => air.turbine).count(turbine => turbine.number == number)
+      == turbines.count(turbine => turbine.number == number)
+  }
+
+  prove every number: TurbineNumber {
+    flows.count(air => air.turbine.number == number)
+      == turbines.count(turbine => turbine.number == number)
+  }
+
+  prove every air in flows {
+    every shade in air.shades {
+      stands_upwind(wind, turbines, shade.source, air.turbine.number)
+    }
+  }
+
+  flows.map(air => outcome_of(wind, air))
+}
+
+spec fn stands_upwind(wind: Wind, turbines: [Placed], a: TurbineNumber, b: TurbineNumber) -> Bool {
+  any source in turbines {
+    any victim in turbines {
+      source.number == a and victim.number == b and flow.is_upwind(wind.from, source, victim)
+    }
+  }
 }
 
 fn outcome_of(wind: Wind, air: Flow) -> Outcome {
   proved require air.speed <= wind.speed and (air.speed == wind.speed or not air.shades.is_empty())
   claim result.number == air.turbine.number and result.speed == air.speed
-  claim result.used == rotor.setting_used(air.turbine.wanted, wind, air.speed)
-  claim result.output_wh + result.loss_wh == rotor.output_wh(air.turbine.wanted, wind, wind.speed)
+  claim result.follows(wind, air.turbine.wanted)
   claim result.blames.map(blame => blame.source) == air.shades.map(shade => shade.source)
 
   wanted = air.turbine.wanted

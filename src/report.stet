@@ -23,6 +23,15 @@ pub spec fn TurbineHour.shows(self, outcome: Outcome) -> Bool {
     and @loss_wh == outcome.loss_wh
 }
 
+// This is what a turbine whose table asks for `wanted` does in that wind, at the speed that reached
+// it.
+pub spec fn TurbineHour.follows(self, wind: Wind, wanted: Setting) -> Bool {
+  @speed <= wind.speed
+    and @used == rotor.setting_used(wanted, wind, @speed)
+    and @output_wh == rotor.output_wh(wanted, wind, @speed)
+    and @output_wh + @loss_wh == rotor.output_wh(wanted, wind, wind.speed)
+}
+
 pub data TurbineShare { turbine: TurbineNumber, owner: Text, wh: Int }
 
 pub type TurbineDay {
@@ -178,6 +187,19 @@ pub type Summary {
 
 pub Summary is Json, store.Row, Equal
 
+// The totals are those of these turbines. An owner is blamed once, for just what the turbines' own
+// reports blame on them.
+pub spec fn Summary.adds_up(self, turbines: [TurbineDay]) -> Bool {
+  opaque
+  @output_wh == turbines.sum(each => each.output_wh)
+    and @loss_wh == turbines.sum(each => each.loss_wh)
+    and @shaded_by.all_distinct(share => share.owner)
+    and every share in @shaded_by { turbines.any(each => each.blames(share.owner)) }
+    and every name: Text {
+      wh_under(@shaded_by, name) == turbines.sum(each => each.blamed_on(name))
+    }
+}
+
 // `shaded` has the loss that this owner caused each owner, by name.
 pub fn Summary.new(
   day: Int,
@@ -186,15 +208,7 @@ pub fn Summary.new(
   to_receive: [Payment],
   to_pay: [Payment],
 ) -> Summary {
-  claim result.loss_wh == turbines.sum(each => each.loss_wh)
-
-  // An owner is listed once, for just what the turbines' reports blame on them.
-  claim result.shaded_by.all_distinct(share => share.owner)
-  claim every share in result.shaded_by { turbines.any(each => each.blames(share.owner)) }
-  claim every name: Text {
-    wh_under(result.shaded_by, name) == turbines.sum(each => each.blamed_on(name))
-  }
-
+  claim result.day == day and result.adds_up(turbines)
   claim every name: Text { wh_under(result.shaded, name) == (shaded.get(name) else 0) }
 
   var blamed = Map<Text, Int>()
