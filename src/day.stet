@@ -64,9 +64,57 @@ pub fn play(
     }
   }
 
+  // A report has one payment for each of its owner's deals that covers this day, and no others.
+  claim every owner, each in result {
+    each.summary.to_pay.map(payment => payment.deal) == ids_paid_by(owner, day, deals)
+      and each.summary.to_receive.map(payment => payment.deal) == ids_paid_to(owner, day, deals)
+  }
+
+  // Both parties have the same payment, and it's what the promised turbine earned.
+  claim every (id, deal) in deals {
+    if covers(deal, day) {
+      result.get(deal.payer) is some(payer)
+        and result.get(deal.payee) is some(payee)
+        and any payment in payer.summary.to_pay {
+          payee.summary.to_receive.has(payment)
+            and layout.settles(payment, id, deal, weather, payee.turbines)
+        }
+    }
+  }
+
+  // Deals move money between owners, and never make or lose any.
+  claim every _, each in result { each.summary.is_balanced() }
+  claim result.values().sum(each => each.summary.net_cents - each.summary.sales_cents) == 0
+
   var by_owner = gather(play_turbines(weather, layout), layout)
   spec gathered = by_owner
-  for (id, deal) in deals {
+  for done, (id, deal) in deals {
+    invariant by_owner.values().sum(parts => parts.gain_cents()) == 0
+    invariant every owner: Text {
+      paid_by(by_owner, owner).map(payment => payment.deal)
+        == ids_paid_by(owner, day, deals[..done])
+    }
+
+    invariant every owner: Text {
+      paid_to(by_owner, owner).map(payment => payment.deal)
+        == ids_paid_to(owner, day, deals[..done])
+    }
+
+    invariant every (its_id, earlier) in deals[..done] {
+      if covers(earlier, day) {
+        any payment in paid_by(by_owner, earlier.payer) {
+          paid_to(by_owner, earlier.payee).has(payment)
+            and layout.settles(
+              payment,
+              its_id,
+              earlier,
+              weather,
+              turbines_of(gathered, earlier.payee),
+            )
+        }
+      }
+    }
+
     invariant every owner: Text { turbines_of(by_owner, owner) == turbines_of(gathered, owner) }
     invariant every owner: Text {
       every name: Text {

@@ -148,3 +148,77 @@ test "deals move money between owners, and never make or lose any" (
   summaries = play(3, weather, layout, deals).values().map(each => each.summary)
   expect summaries.sum(each => each.net_cents) == summaries.sum(each => each.sales_cents)
 }
+
+type DayOffset = Int where -3 <= it <= 1
+type ShortTerm = Int where 1 <= it <= 3
+
+// `starts` counts from the day that's played, and is none for an offer.
+data SampleDeal {
+  turbine: GridStep,
+  payer: OwnerIndex,
+  hour: GridStep,
+  is_in_table: Bool,
+  starts: DayOffset?,
+  days: ShortTerm,
+}
+
+// Each deal is for a turbine and a wind that the day has, so that many of them pay.
+fn sample_deals(
+  samples: [SampleDeal],
+  day: Int,
+  weather: [Wind],
+  layout: Layout,
+) -> List<(Text, Deal)> {
+  var deals = List<(Text, Deal)>()
+  for at, sample in samples {
+    turbine = sample.turbine + 1
+    promised = layout.turbines.get(turbine) else continue
+    from = weather.get(sample.hour)?.from else Direction.w
+    setting = if sample.is_in_table { promised.setting_for(from) } else { turned_aside }
+    deals.push(
+      (
+        "deal {at}",
+        Deal {
+          terms: Terms { turbine, from, setting, cents_per_hour: 100 + at, days: sample.days },
+          payer: owners[sample.payer],
+          payee: promised.owner,
+          offered_by_payer: true,
+          first_day: sample.starts.map(offset => day + offset),
+        },
+      )
+    )
+  }
+
+  deals
+}
+
+test "an owner's report is the same without the deals that they aren't a party to" (
+  samples: List<Sample>,
+  hours: List<(Direction, WholeSpeed)>,
+  sampled: List<SampleDeal>,
+) {
+  (layout, weather) = (sample_layout(samples), sample_weather(hours))
+  day = each(1, 1_000_000_000)
+  deals = sample_deals(sampled, day, weather, layout)
+  reports = play(day, weather, layout, deals)
+  for owner in owners {
+    own = deals.filter(((_, deal)) => deal.payer == owner or deal.payee == owner)
+    expect play(day, weather, layout, own).get(owner) == reports.get(owner)
+  }
+}
+
+// Standing upwind isn't enough to be blamed, which is as far as the claims on `play` go.
+test "an upwind turbine whose wake passes by, or that's stopped, isn't blamed" {
+  stopped = Map.of_pairs([(Direction.w, Setting { power: 0 })])
+  layout = layout_of([
+    Turbine { owner: "cy", spot: Spot { x: 400, y: 1_200 } },
+    Turbine { owner: "bo", spot: Spot { x: 1_000, y: 400 } },
+    Turbine { owner: "cy", spot: Spot { x: 700, y: 400 }, settings: stopped },
+    Turbine { owner: "ann", spot: Spot { x: 400, y: 400 } },
+  ])
+
+  reports = play(1, [westerly], layout)
+  expect report_of(reports, "bo").turbines[0].shaded_by
+    == [TurbineShare { turbine: 4, owner: "ANN", wh: 700_458 }]
+  expect report_of(reports, "cy").summary.shaded.is_empty()
+}

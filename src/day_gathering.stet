@@ -13,6 +13,18 @@ spec fn turbines_of(by_owner: Map<Text, Gathered>, owner: Str) -> [TurbineDay] {
   if by_owner.get(owner) is some(parts) { parts.turbines } else { [] }
 }
 
+spec fn paid_by(by_owner: Map<Text, Gathered>, owner: Str) -> [Payment] {
+  if by_owner.get(owner) is some(parts) { parts.to_pay } else { [] }
+}
+
+spec fn paid_to(by_owner: Map<Text, Gathered>, owner: Str) -> [Payment] {
+  if by_owner.get(owner) is some(parts) { parts.to_receive } else { [] }
+}
+
+spec fn Gathered.gain_cents(self) -> Int {
+  @to_receive.sum(each => each.cents) - @to_pay.sum(each => each.cents)
+}
+
 spec fn loss_caused(by_owner: Map<Text, Gathered>, owner: Str, victim_name: Str) -> Int {
   if by_owner.get(owner) is some(parts) { parts.shaded.get(victim_name) else 0 } else { 0 }
 }
@@ -35,8 +47,14 @@ fn gather(take turbines: List<TurbineDay>, layout: Layout) -> Map<Text, Gathered
     turbines_of(result, owner) == (old turbines).filter(played => layout.owns(owner, played.number))
   }
 
+  claim every _, parts in result { parts.to_pay.is_empty() and parts.to_receive.is_empty() }
+
   var by_owner = Map<Text, Gathered>()
   for done, played in take turbines {
+    invariant every id: Text {
+      paid_by(by_owner, id).is_empty() and paid_to(by_owner, id).is_empty()
+    }
+
     invariant every id: Text {
       turbines_of(by_owner, id)
         == (old turbines)[..done].filter(each => layout.owns(id, each.number))
@@ -68,6 +86,11 @@ fn note_shade(
 ) {
   proved require every share in played.shaded_by { layout.names_owner(share) }
   claim every id: Text { turbines_of(by_owner, id) == turbines_of(old by_owner, id) }
+  claim every id: Text {
+    paid_by(by_owner, id) == paid_by(old by_owner, id)
+      and paid_to(by_owner, id) == paid_to(old by_owner, id)
+  }
+
   claim if layout.has_unique_names() {
     every id, name in layout.names {
       every other: Text {
@@ -79,6 +102,11 @@ fn note_shade(
 
   for at, share in played.shaded_by {
     invariant every id: Text { turbines_of(by_owner, id) == turbines_of(old by_owner, id) }
+    invariant every id: Text {
+      paid_by(by_owner, id) == paid_by(old by_owner, id)
+        and paid_to(by_owner, id) == paid_to(old by_owner, id)
+    }
+
     invariant if layout.has_unique_names() {
       every id, name in layout.names {
         every other: Text {
@@ -105,6 +133,17 @@ fn settle(
   weather: [Wind],
   layout: Layout,
 ) {
+  claim by_owner.values().sum(parts => parts.gain_cents())
+    == (old by_owner).values().sum(parts => parts.gain_cents())
+  claim paid_by(by_owner, deal.payer).last() is some(added)
+    and layout.settles(added, id, deal, weather, turbines_of(old by_owner, deal.payee))
+    and every owner: Text {
+      paid_by(by_owner, owner)
+          == paid_by(old by_owner, owner) + (if owner == deal.payer { [added] } else { [] })
+        and paid_to(by_owner, owner)
+          == paid_to(old by_owner, owner) + (if owner == deal.payee { [added] } else { [] })
+    }
+
   claim every owner: Text {
     turbines_of(by_owner, owner) == turbines_of(old by_owner, owner)
   }
@@ -139,6 +178,8 @@ fn write_reports(
   claim every owner, each in result {
     (old by_owner).get(owner) is some(parts)
       and each.turbines == parts.turbines
+      and each.summary.to_pay == parts.to_pay
+      and each.summary.to_receive == parts.to_receive
       and every name: Text {
         wh_under(each.summary.shaded, name) == (parts.shaded.get(name) else 0)
       }
@@ -154,8 +195,20 @@ fn write_reports(
     }
   }
 
+  claim every _, each in result { each.summary.is_balanced() }
+  claim result.values().sum(each => each.summary.net_cents - each.summary.sales_cents)
+    == (old by_owner).values().sum(parts => parts.gain_cents())
+
   var reports = Map<Text, Report>()
+  spec entries = by_owner.entry_list()
+  spec var done = 0
   for owner, parts in take by_owner {
+    invariant done == reports.size and done <= entries.size
+    invariant reports.keys() == entries[..done].map(entry => entry.key)
+    invariant reports.values().sum(each => each.summary.net_cents - each.summary.sales_cents)
+      == entries[..done].sum(entry => entry.value.gain_cents())
+
+    spec done += 1
     summary = Summary(day, parts.turbines, parts.shaded, parts.to_receive, parts.to_pay)
     reports[owner] = Report { summary, weather, turbines: parts.turbines }
   }

@@ -47,6 +47,35 @@ spec fn Layout.loss_behind(
   })
 }
 
+// This doesn't call `runs_on`, so that a slip there can't change the claims along with the code.
+spec fn covers(deal: Deal, day: Int) -> Bool {
+  deal.first_day is some(first) and 1 <= day - first + 1 <= deal.terms.days
+}
+
+spec fn ids_paid_by(owner: Str, day: Int, deals: [(Text, Deal)]) -> [Text] {
+  deals.filter(((_, deal)) => covers(deal, day) and deal.payer == owner).map(((id, _)) => id)
+}
+
+spec fn ids_paid_to(owner: Str, day: Int, deals: [(Text, Deal)]) -> [Text] {
+  deals.filter(((_, deal)) => covers(deal, day) and deal.payee == owner).map(((id, _)) => id)
+}
+
+// The payment is this deal's, and one of these turbines earned it.
+spec fn Layout.settles(
+  self,
+  payment: Payment,
+  id: Str,
+  deal: Deal,
+  weather: [Wind],
+  turbines: [TurbineDay],
+) -> Bool {
+  payment.deal == id
+    and payment.terms == deal.terms
+    and @names.get(deal.payer) == payment.payer
+    and @names.get(deal.payee) == payment.payee
+    and any played in turbines { payment.is_earned(weather, played) }
+}
+
 spec fn Layout.owns(self, owner: Str, number: TurbineNumber) -> Bool {
   @turbines.get(number) is some(turbine) and turbine.owner == owner
 }

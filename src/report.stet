@@ -136,14 +136,8 @@ pub fn Payment.new(
 ) -> Payment {
   require turbine.number == terms.turbine and turbine.hours.size == weather.size
 
-  // Every hour in which the promise was kept is paid once, and no other is.
-  claim every at: Int {
-    result.hours.has(at)
-      == (0 <= at < weather.size and is_kept(terms, weather[at], turbine.hours[at]))
-  }
-
-  claim every i in 1..result.hours.size { result.hours[i - 1] < result.hours[i] }
-  claim result.cents == result.hours.size * terms.cents_per_hour
+  claim result.deal == deal and result.payer == payer and result.payee == payee
+  claim result.terms == terms and result.is_earned(weather, turbine)
 
   // Money never flows backward, and nobody pays for longer than the deal's wind blew.
   claim 0 <= result.cents <= weather.count(wind => wind.from == terms.from) * terms.cents_per_hour
@@ -154,6 +148,18 @@ pub fn Payment.new(
   }
 
   Payment { deal, payer, payee, terms, cents: hours.size * terms.cents_per_hour, hours }
+}
+
+// Every hour in which the promise was kept is paid once, and no other is.
+pub spec fn Payment.is_earned(self, weather: [Wind], turbine: TurbineDay) -> Bool {
+  opaque
+  turbine.number == @terms.turbine
+    and turbine.hours.size == weather.size
+    and every at: Int {
+      @hours.has(at) == (0 <= at < weather.size and is_kept(@terms, weather[at], turbine.hours[at]))
+    }
+    and every i in 1..@hours.size { @hours[i - 1] < @hours[i] }
+    and @cents == @hours.size * @terms.cents_per_hour
 }
 
 spec fn is_kept(terms: Terms, wind: Wind, played: TurbineHour) -> Bool {
@@ -200,6 +206,13 @@ pub spec fn Summary.adds_up(self, turbines: [TurbineDay]) -> Bool {
     }
 }
 
+// Output sells for 6 cents a kWh, and nothing but sales and payments goes into `net_cents`.
+pub spec fn Summary.is_balanced(self) -> Bool {
+  @sales_cents == @output_wh * 6 / 1_000
+    and @net_cents
+      == @sales_cents + @to_receive.sum(each => each.cents) - @to_pay.sum(each => each.cents)
+}
+
 // `shaded` has the loss that this owner caused each owner, by name.
 pub fn Summary.new(
   day: Int,
@@ -209,6 +222,7 @@ pub fn Summary.new(
   to_pay: [Payment],
 ) -> Summary {
   claim result.day == day and result.adds_up(turbines)
+  claim result.to_receive == to_receive and result.to_pay == to_pay and result.is_balanced()
   claim every name: Text { wh_under(result.shaded, name) == (shaded.get(name) else 0) }
 
   var blamed = Map<Text, Int>()
