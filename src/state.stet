@@ -12,6 +12,9 @@ import ./wind { Wind }
 pub const max_plots_per_owner = 3
 const reports_per_batch = 100
 
+// About two days' output, so that moving a turbine for each day's forecast doesn't pay.
+pub const building_cost_cents = 300_000
+
 // A member becomes an owner with their first plot. The balance is their score, and may be negative.
 pub data Owner { name: Text, balance_cents: Int = 0 }
 
@@ -85,6 +88,9 @@ pub fn State.owner(self, id: Str) -> Owner {
   @owners.get(id) else panic("an owner is only removed along with all that they own")
 }
 
+// A member who isn't an owner yet has nothing.
+pub fn State.balance(self, id: Str) -> Int { @owners.get(id)?.balance_cents else 0 }
+
 pub fn State.turbines_on(self, plot: Plot) -> List<Turbine> {
   @turbines.all_with_key(it => it.plot, plot).values()
 }
@@ -110,6 +116,8 @@ pub fn State.layout(self) -> Layout {
 // Deletes a removed member's rows, and returns true if it may have left some of their reports for
 // another call. The library calls it as that member.
 pub fn State.remove_member(edit self, edit tx: Tx, _member_id: Str) -> Bool {
+  require tx.members.get(tx.user_id) is none
+
   // A new table won't compile until it's listed here.
   State {
     owners: _,
@@ -140,7 +148,7 @@ pub State is saved_state.Stored {
   // saved.
   fn rules(before: State, after: State, edit tx: Tx) {
     // A new table won't compile until it's listed here.
-    State { owners, plots, turbines, turbines_built: _, deals, day, forecast: _, reports } = after
+    State { owners, plots, turbines, turbines_built, deals, day, forecast: _, reports } = after
 
     own_plots = plots.all_old_rows(before.plots, owner => owner == tx.user_id)
       and plots.all_new_values(before.plots, owner => owner, owner => owner == tx.user_id)
@@ -175,10 +183,49 @@ pub State is saved_state.Stored {
     tx.guard_rule("a deal ends with its turbine", no_deals_left)
 
     plays_a_day = day == before.day + 1 and tx.user_id == ""
-    tx.guard_rule("only the service plays days, one at a time", day == before.day or plays_a_day)
+    kept_days_in_order =
+      tx.keeps_rule("only the service plays days, one at a time", day == before.day or plays_a_day)
+    proved require kept_days_in_order
 
     own_balance = owners.all_changes(before.owners, (id, _, _) => id == tx.user_id)
-    tx.guard_rule("only a day's play changes someone else's balance", own_balance or plays_a_day)
+    kept_own_balance =
+      tx.keeps_rule("only a day's play changes someone else's balance", own_balance or plays_a_day)
+    proved require kept_own_balance
+
+    // Otherwise a turbine could be added or moved without being paid for.
+    builds = turbines_built == before.turbines_built + 1 and turbines.has(turbines_built)
+    is_counted = (builds or turbines_built == before.turbines_built)
+      and turbines.all_changes(before.turbines, (number, was, now) => {
+        match (was, now) {
+          (none, some(_)) => builds and number == turbines_built
+          (some(stood), some(stands)) => stands.spot == stood.spot
+          (_, none) => true
+        }
+      })
+
+    kept_is_counted =
+      tx.keeps_rule("a new turbine takes the next number, and never moves", is_counted)
+    proved require kept_is_counted
+
+    // Otherwise an owner could drop a debt, and start again from nothing.
+    has_left = tx.members.get(tx.user_id) is none and not owners.has(tx.user_id)
+    owners_stay = owners.all_changes(before.owners, (id, was, now) => {
+      match (was, now) {
+        (none, _) => id == tx.user_id
+        (some(earlier), some(later)) => later.name == earlier.name
+        (some(_), none) => id == tx.user_id and has_left
+      }
+    })
+
+    kept_owners_stay = tx.keeps_rule("an owner stays until their account is deleted", owners_stay)
+    proved require kept_owners_stay
+
+    cost_cents = if builds { building_cost_cents } else { 0 }
+    pays_to_build = after.balance(tx.user_id) == before.balance(tx.user_id) - cost_cents
+      or ((has_left or plays_a_day) and not builds)
+    kept_pays_to_build =
+      tx.keeps_rule("a member only changes their balance by building", pays_to_build)
+    proved require kept_pays_to_build
 
     reports_are_final = reports.all_changes(before.reports, ((owner, reported_day), was, now) => {
       match (was, now) {

@@ -1,5 +1,6 @@
 // These tests break each rule in `State.rules` on purpose. The routes never do, so nothing else
 // would notice if a rule were weakened or removed.
+import server/members
 import ./deal { Terms }
 import ./land { Spot }
 import ./rotor
@@ -18,7 +19,7 @@ fn add_report(edit state: State, owner: Str, day: Int) {
 }
 
 fn example_state() -> State {
-  var state = State { day: 2 }
+  var state = State { day: 2, turbines_built: 1 }
   add_report(edit state, "ann", 1)
   for name in ["ann", "bo"] { state.owners.put(name, Owner { name }) }
   for plot in [anns_plot, empty_plot] { state.plots.put(plot, "ann") }
@@ -46,19 +47,25 @@ test "a member can only claim a free plot, or give up their own" {
   expect not is_allowed("bo", state => state.plots.remove(empty_plot))
 }
 
+// Builds the second turbine, and charges its owner.
+fn build(edit state: State, turbine: Turbine, cents: Int = 300_000) {
+  state.turbines_built = 2
+  state.turbines.put(2, turbine)
+  state.add_to_balance(turbine.owner, -cents)
+}
+
 test "a member can only change their own turbines" {
   expect is_allowed("ann", state => state.turbines.remove(1))
-  expect is_allowed("ann", state => state.turbines.put(2, anns_turbine))
+  expect is_allowed("ann", state => build(edit state, anns_turbine))
   expect not is_allowed("bo", state => state.turbines.remove(1))
-  expect not is_allowed("bo", state => state.turbines.put(2, anns_turbine))
+  expect not is_allowed("bo", state => {
+    build(edit state, anns_turbine, cents: 0)
+    state.add_to_balance("bo", -300_000)
+  })
 }
 
 test "a turbine stands on its owner's land" {
-  expect not is_allowed("bo", state => state.turbines.put(2, Turbine {
-    ..anns_turbine,
-    owner: "bo",
-  }))
-
+  expect not is_allowed("bo", state => build(edit state, Turbine { ..anns_turbine, owner: "bo" }))
   expect not is_allowed("ann", state => state.plots.remove(anns_plot))
 }
 
@@ -140,9 +147,58 @@ test "a report is written as its day is played, and never changes" {
   expect not is_allowed("bo", state => state.reports.remove(("ann", 1)))
 }
 
+test "a member only changes their balance by building" {
+  expect not is_allowed("ann", state => state.add_to_balance("ann", each(1, -1, -300_000)))
+  for cents in [0, 299_999, 300_001, -300_000] {
+    expect not is_allowed("ann", state => build(edit state, anns_turbine, cents))
+  }
+
+  expect is_allowed("cy", state => state.owners.put("cy", Owner { name: "cy" }))
+  expect not is_allowed("cy", state => state.owners.put("cy", Owner {
+    name: "cy",
+    balance_cents: 1,
+  }))
+}
+
+test "a new turbine takes the next number, and never moves" {
+  moved = Turbine { ..anns_turbine, spot: Spot { x: 4_401, y: 4_400 } }
+  expect not is_allowed("ann", state => state.turbines.put(each(0, 1, 2), moved))
+  expect not is_allowed("ann", state => state.turbines_built = 0)
+  expect not is_allowed("ann", state => {
+    build(edit state, anns_turbine)
+    state.turbines.put(3, moved)
+  })
+
+  expect not is_allowed("ann", state => {
+    build(edit state, anns_turbine)
+    state.turbines.remove(2)
+  })
+}
+
+// Like `is_allowed`, but for an owner who still has their account, as the example's owners don't.
+fn is_allowed_with_account(make_edit: fn(edit State, Str)) -> Bool {
+  var joining = saved_state.fake_tx("", Moment.epoch())
+  id = members.add_account(edit joining, "dee", members.no_password(), database).id
+  var before = example_state(), tx = saved_state.fake_tx(id, Moment.epoch())
+  tx.members = joining.members
+  before.owners.put(id, Owner { name: "dee" })
+  add_report(edit before, id, 1)
+
+  var after = copy before
+  make_edit(edit after, id)
+  saved_state.run_rules(before, after, edit tx)
+  tx.broken_rule is none
+}
+
+test "an owner stays until their account is deleted" {
+  expect is_allowed("bo", state => state.owners.remove("bo"))
+  expect not is_allowed("bo", state => state.owners.put("bo", Owner { name: "ann" }))
+  expect is_allowed_with_account((state, id) => state.plots.put(free_plot, id))
+  expect not is_allowed_with_account((state, id) => state.owners.remove(id))
+}
+
 test "only a day's play changes someone else's balance" {
   in_debt = Owner { name: "ann", balance_cents: -1 }
-  expect is_allowed("ann", state => state.owners.put("ann", in_debt))
   expect not is_allowed(each("bo", ""), state => state.owners.put("ann", in_debt))
   expect is_allowed("", state => {
     state.owners.put("ann", in_debt)

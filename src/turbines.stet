@@ -6,12 +6,9 @@ import server/verbs { Verbs }
 import ./access
 import ./land { Meters, Plot, SiteProblem, Spot }
 import ./rotor { Setting }
-import ./state { State, database }
+import ./state { State, building_cost_cents, database }
 import ./turbine { Turbine, TurbineNumber }
 import ./wind { Direction }
-
-// About two days' output, so that moving a turbine for each day's forecast doesn't pay.
-const building_cost_cents = 300_000
 
 pub fn add_routes(edit router: http.Router<Text>) {
   router.read("GET /turbines", list)
