@@ -23,8 +23,12 @@ import ./state { database }
 import ./trials
 import ./turbines
 
-// A saved report can only be read for its owner.
-claim never uses private_rows.read_as except [access.read_report]
+// A saved report can only be read for its owner, or by the rule that compares it with their
+// balance.
+claim never uses private_rows.read_as except [access.read_report, state.State.rules]
+
+// Every report that's saved comes from playing a day.
+claim never uses private_rows.Private.new except [calendar.report_day]
 
 fn add_routes(edit router: http.Router<Text>) {
   accounts.add_routes(edit router)

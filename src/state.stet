@@ -96,6 +96,12 @@ pub fn State.turbines_on(self, plot: Plot) -> List<Turbine> {
 }
 
 pub fn State.add_to_balance(edit self, id: Str, cents: Int) {
+  claim @owners.differs_only_at(old @owners, id)
+  claim (old @owners).row(id) is some(was)
+    and @owners.row(id) is some(now)
+    and now.name == was.name
+    and now.balance_cents == was.balance_cents + cents
+
   var owner = @owner(id)
   owner.balance_cents += cents
   @owners.put(id, owner)
@@ -107,7 +113,28 @@ pub fn State.remove_turbine(edit self, number: TurbineNumber) {
   @turbines.remove(number)
 }
 
+// Those that end soonest come first.
+pub fn State.running_deals(self) -> List<(Text, Deal)> {
+  claim every (id, deal) in result { @deals.row(id) == deal }
+  claim every id: Text {
+    if @deals.row(id) is some(deal) and deal.first_day is not none { result.has((id, deal)) }
+  }
+
+  claim result.all_distinct(((id, _)) => id)
+
+  var running = @deals.all().to_list()
+  running.retain(((_, deal)) => not deal.is_offer())
+  running.sort_by(((_, deal)) => deal.last_day() else panic("a running deal has a last day"))
+  running
+}
+
 pub fn State.layout(self) -> Layout {
+  claim every number: TurbineNumber {
+    identical(result.turbines.get(number), @turbines.row(number))
+  }
+
+  claim every id: Text { result.names.get(id) == @owners.row(id)?.name }
+
   // Every owner is named, since one who has no turbine may still pay for a deal.
   names = Map.of(@owners.all().to_list(), ((id, owner)) => (id, owner.name))
   Layout { turbines: @turbines.all().to_map(), names }
@@ -229,14 +256,50 @@ pub State is saved_state.Stored {
 
     reports_are_final = reports.all_changes(before.reports, ((owner, reported_day), was, now) => {
       match (was, now) {
-        (none, some(report)) => plays_a_day and reported_day == before.day and report.owner == owner
+        (none, some(report)) => plays_a_day
+          and reported_day == before.day
+          and report.owner == owner
+          and before.owners.has(owner)
         (some(_), some(_)) => was == now
-        (_, none) => owner == tx.user_id
+        (_, none) => owner == tx.user_id and has_left
       }
     })
 
-    tx.guard_rule("a report is written as its day is played, and never changes", reports_are_final)
+    kept_reports_are_final = tx.keeps_rule(
+      "a report is written as its day is played, and never changes",
+      reports_are_final,
+    )
+    proved require kept_reports_are_final
+
+    // This reads every turbine and deal, but only once a day.
+    all_reported = not plays_a_day or is_fully_reported(before, after)
+    kept_all_reported =
+      tx.keeps_rule("everyone with a turbine or a running deal gets the day's report", all_reported)
+    proved require kept_all_reported
+
+    paid_as_reported = reports.all_changes(before.reports, ((id, _), was, now) => {
+      (none, some(added)) = (was, now) else return true
+      added.read(private_rows.read_as(id)) is some(report)
+        and after.balance(id) == before.balance(id) + report.summary.net_cents
+    })
+      and owners.all_changes(before.owners, (id, _, _) => {
+        not plays_a_day
+          or (reports.has((id, before.day)) and not before.reports.has((id, before.day)))
+      })
+
+    kept_paid_as_reported =
+      tx.keeps_rule("a day changes each balance by its report's net_cents", paid_as_reported)
+    proved require kept_paid_as_reported
   }
+}
+
+fn is_fully_reported(before: State, after: State) -> Bool {
+  day = before.day
+  before.turbines.all().values().all(turbine => after.reports.has((turbine.owner, day)))
+    and before.deals.all().values().all(deal => {
+      not deal.runs_on(day)
+        or (after.reports.has((deal.payer, day)) and after.reports.has((deal.payee, day)))
+    })
 }
 
 // Whether a change that's made for `member`, and leaves `after`, may take a deal from `was` to

@@ -18,6 +18,12 @@ fn add_report(edit state: State, owner: Str, day: Int) {
   state.reports.put((owner, day), Private(owner, empty_report(day)))
 }
 
+// Ends day 2, in which Ann's turbine made nothing.
+fn play_calm_day(edit state: State) {
+  add_report(edit state, "ann", 2)
+  state.day += 1
+}
+
 fn example_state() -> State {
   var state = State { day: 2, turbines_built: 1 }
   add_report(edit state, "ann", 1)
@@ -113,7 +119,8 @@ test "either party may drop an offer, but a deal lasts until its days or its tur
   expect not is_allowed_from(running, each("ann", "bo", ""), state => state.deals.remove("d"))
   expect is_allowed_from(running, "", state => {
     state.deals.remove("d")
-    state.day += 1
+    add_report(edit state, "bo", 2)
+    play_calm_day(edit state)
   })
 
   expect is_allowed_from(running, "ann", state => state.remove_turbine(1))
@@ -121,7 +128,8 @@ test "either party may drop an offer, but a deal lasts until its days or its tur
 }
 
 test "only the service plays days, one at a time" {
-  expect is_allowed("", state => state.day += 1)
+  expect is_allowed("", play_calm_day)
+  expect not is_allowed("ann", play_calm_day)
   expect not is_allowed("ann", state => state.day += 1)
   expect not is_allowed("", state => state.day += each(-1, 2))
 }
@@ -135,16 +143,53 @@ test "a report is written as its day is played, and never changes" {
   expect not is_allowed("", state => add_report(edit state, "ann", 2))
   expect not is_allowed("", state => {
     add_report(edit state, "ann", 3)
-    state.day += 1
+    play_calm_day(edit state)
   })
 
   expect not is_allowed("", state => {
     state.reports.put(("ann", 1), Private("ann", empty_report(9)))
-    state.day += 1
+    play_calm_day(edit state)
   })
 
-  expect is_allowed("ann", state => state.reports.remove(("ann", 1)))
+  expect is_allowed("ann", state => {
+    var tx = saved_state.fake_tx("ann", Moment.epoch())
+    _ = state.remove_member(edit tx, "ann")
+  })
+
   expect not is_allowed("bo", state => state.reports.remove(("ann", 1)))
+  expect not is_allowed_with_account((state, id) => state.reports.remove((id, 1)))
+}
+
+test "everyone with a turbine or a running deal gets the day's report" {
+  expect not is_allowed("", state => state.day += 1)
+  expect is_allowed_from(with_deal(bos_offer), "", play_calm_day)
+
+  longer = Deal { ..accepted, terms: Terms { ..accepted.terms, days: 2 } }
+  expect not is_allowed_from(with_deal(longer), "", play_calm_day)
+}
+
+// Ends day 2 with a report for Ann whose `net_cents` is 6,924.
+fn play_windy_day(edit state: State) {
+  played = day.play(2, [Wind { from: :w, speed: 8 }], state.layout())
+  play_calm_day(edit state)
+  state.reports.put(("ann", 2), Private("ann", played["ann"]))
+}
+
+test "a day changes each balance by its report's net_cents" {
+  (to_ann, to_bo) = (each(6_924, 0, 6_923, -6_924, 2 * 6_924), each(0, 1, 6_924))
+  expect (to_ann == 6_924 and to_bo == 0) == is_allowed("", state => {
+    play_windy_day(edit state)
+    state.add_to_balance("ann", to_ann)
+    state.add_to_balance("bo", to_bo)
+  })
+}
+
+test "a report is for an owner, and is saved under their id" {
+  (key, reader) = each(("cy", "cy"), ("bo", "ann"))
+  expect not is_allowed("", state => {
+    state.reports.put((key, 2), Private(reader, empty_report(2)))
+    play_calm_day(edit state)
+  })
 }
 
 test "a member only changes their balance by building" {
@@ -200,10 +245,6 @@ test "an owner stays until their account is deleted" {
 test "only a day's play changes someone else's balance" {
   in_debt = Owner { name: "ann", balance_cents: -1 }
   expect not is_allowed(each("bo", ""), state => state.owners.put("ann", in_debt))
-  expect is_allowed("", state => {
-    state.owners.put("ann", in_debt)
-    state.day += 1
-  })
 }
 
 test "a removed member's rows are deleted, and nobody else's are" {
