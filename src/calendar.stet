@@ -41,7 +41,9 @@ fn play_day(edit state: State, edit tx: Tx) {
   var rng = random.new(Random.below(Int.max_value()))
   hours = weather.draw_hours(edit rng, state.forecast)
   report_day(edit state, hours)
-  for id in state.deals.all_with_key(it => it.last_day, state.day).keys() { state.deals.remove(id) }
+  state.remove_deals(state.deals.all_with_key(it => it.last_day, state.day).keys())
+  prove every id: Text { state.deals.row(id)?.last_day() != state.day }
+  prove state.deals.rows_with(it => it.last_day, state.day).size() == 0
   tx.log_after_commit("played day {state.day}")
   state.day += 1
   state.forecast = weather.draw_forecast(edit rng)

@@ -109,8 +109,65 @@ pub fn State.add_to_balance(edit self, id: Str, cents: Int) {
 
 // The turbine's deals and offers end with it.
 pub fn State.remove_turbine(edit self, number: TurbineNumber) {
-  for id in @deals.all_with_key(it => it.turbine, number).keys() { @deals.remove(id) }
+  claim identical(self, State { ..old self, turbines: @turbines, deals: @deals })
+  claim @turbines.differs_only_at(old @turbines, number) and @turbines.row(number) is none
+  claim every id: Text {
+    @deals.row(id)
+      == if (old @deals).row(id)?.terms.turbine == number { none } else { (old @deals).row(id) }
+  }
+
+  @remove_deals(@deals.all_with_key(it => it.turbine, number).keys())
   @turbines.remove(number)
+}
+
+fn State.remove_turbines_of(edit self, owner: Str) {
+  claim identical(self, State { ..old self, turbines: @turbines, deals: @deals })
+  claim every number: TurbineNumber {
+    if (old @turbines).row(number)?.owner == owner {
+      @turbines.row(number) is none
+    } else {
+      identical(@turbines.row(number), (old @turbines).row(number))
+    }
+  }
+
+  claim every id: Text {
+    is_gone =
+      (old @deals).row(id) is some(deal) and (old @turbines).row(deal.terms.turbine)?.owner == owner
+    @deals.row(id) == if is_gone { none } else { (old @deals).row(id) }
+  }
+
+  numbers = @turbines.all_with_key(it => it.owner, owner).keys()
+  for done, number in numbers {
+    invariant every each: TurbineNumber {
+      if numbers[..done].has(each) {
+        @turbines.row(each) is none
+      } else {
+        identical(@turbines.row(each), (old @turbines).row(each))
+      }
+    }
+
+    invariant every id: Text {
+      is_gone = (old @deals).row(id) is some(deal) and numbers[..done].has(deal.terms.turbine)
+      @deals.row(id) == if is_gone { none } else { (old @deals).row(id) }
+    }
+
+    @remove_turbine(number)
+  }
+}
+
+pub fn State.remove_deals(edit self, ids: [Text]) {
+  claim identical(self, State { ..old self, deals: @deals })
+  claim every id: Text {
+    @deals.row(id) == if ids.has(id) { none } else { (old @deals).row(id) }
+  }
+
+  for done, id in ids {
+    invariant every each: Text {
+      @deals.row(each) == if ids[..done].has(each) { none } else { (old @deals).row(each) }
+    }
+
+    @deals.remove(id)
+  }
 }
 
 // Those that end soonest come first.
@@ -157,11 +214,21 @@ pub fn State.remove_member(edit self, edit tx: Tx, _member_id: Str) -> Bool {
     reports: _,
   } = self
 
-  for number in @turbines.all_with_key(it => it.owner, tx.user_id).keys() {
-    @remove_turbine(number)
+  @remove_turbines_of(tx.user_id)
+  @remove_deals(@deals.all_with_key(it => it.party, tx.user_id).keys())
+  prove every number: Int { @turbines.row(number)?.owner != tx.user_id }
+  prove every id: Text {
+    if @deals.row(id) is some(deal) { not deal.has_party(tx.user_id) }
   }
 
-  for id in @deals.all_with_key(it => it.party, tx.user_id).keys() { @deals.remove(id) }
+  prove @turbines.rows_with(it => it.owner, tx.user_id).size() == 0
+  prove @deals.rows_with(it => it.party, tx.user_id).size() == 0
+  prove every number: TurbineNumber {
+    if (old @turbines).row(number)?.owner == tx.user_id {
+      @deals.rows_with(it => it.turbine, number).size() == 0
+    }
+  }
+
   for plot in @plots.all_with_key(it => it.owner, tx.user_id).keys() { @plots.remove(plot) }
   @owners.remove(tx.user_id)
   @reports.remove_range(:under(tx.user_id), limit: reports_per_batch).size == reports_per_batch
@@ -201,18 +268,25 @@ pub State is saved_state.Stored {
       is_fair_step(was, now, after, tx.user_id)
     })
 
-    tx.guard_rule("a deal is agreed by both parties, and then binds them", deals_are_agreed)
+    kept_deals_are_agreed =
+      tx.keeps_rule("a deal is agreed by both parties, and then binds them", deals_are_agreed)
+    proved require kept_deals_are_agreed
 
     no_deals_left = turbines.all_changes(before.turbines, (number, _, _) => {
       turbines.has(number) or deals.count_by(it => it.turbine, number) == 0
     })
 
-    tx.guard_rule("a deal ends with its turbine", no_deals_left)
+    kept_no_deals_left = tx.keeps_rule("a deal ends with its turbine", no_deals_left)
+    proved require kept_no_deals_left
 
     plays_a_day = day == before.day + 1 and tx.user_id == ""
     kept_days_in_order =
       tx.keeps_rule("only the service plays days, one at a time", day == before.day or plays_a_day)
     proved require kept_days_in_order
+
+    ends_on_time = not plays_a_day or deals.count_by(it => it.last_day, before.day) == 0
+    kept_ends_on_time = tx.keeps_rule("a deal ends with its last day", ends_on_time)
+    proved require kept_ends_on_time
 
     own_balance = owners.all_changes(before.owners, (id, _, _) => id == tx.user_id)
     kept_own_balance =
@@ -246,6 +320,15 @@ pub State is saved_state.Stored {
 
     kept_owners_stay = tx.keeps_rule("an owner stays until their account is deleted", owners_stay)
     proved require kept_owners_stay
+
+    // A day can't be played while a turbine or a deal names an owner who is gone.
+    nothing_left = owners.all_changes(before.owners, (id, _, now) => {
+      now is not none
+        or (turbines.count_by(it => it.owner, id) == 0 and deals.count_by(it => it.party, id) == 0)
+    })
+
+    kept_nothing_left = tx.keeps_rule("an owner's turbines and deals go with them", nothing_left)
+    proved require kept_nothing_left
 
     cost_cents = if builds { building_cost_cents } else { 0 }
     pays_to_build = after.balance(tx.user_id) == before.balance(tx.user_id) - cost_cents

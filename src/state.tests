@@ -127,6 +127,24 @@ test "either party may drop an offer, but a deal lasts until its days or its tur
   expect not is_allowed_from(running, "ann", state => state.turbines.remove(1))
 }
 
+test "a deal ends with its last day" {
+  days = each(1, 2)
+  deal = Deal { ..accepted, terms: Terms { ..accepted.terms, days } }
+  expect (days == 2) == is_allowed_from(with_deal(deal), "", state => {
+    add_report(edit state, "bo", 2)
+    play_calm_day(edit state)
+  })
+}
+
+test "an owner's turbines and deals go with them" {
+  expect not is_allowed("ann", state => state.owners.remove("ann"))
+  expect not is_allowed_from(with_deal(accepted), "bo", state => state.owners.remove("bo"))
+  expect is_allowed_from(with_deal(accepted), "bo", state => {
+    state.owners.remove("bo")
+    state.deals.remove("d")
+  })
+}
+
 test "only the service plays days, one at a time" {
   expect is_allowed("", play_calm_day)
   expect not is_allowed("ann", play_calm_day)
