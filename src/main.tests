@@ -1,6 +1,7 @@
 // These tests run the real server on a simulated network, disk and clock.
 import json
 import tasks
+import time
 import server/access_test { Customer }
 import server/request_search
 import server/scenarios { Reply, TestClient, anonymous, as_user, day, kill, start, wait }
@@ -26,11 +27,18 @@ fn build(owner: TestClient, x: Int, y: Int) -> Reply {
   owner.post("/turbines", json.object().put("x", x).put("y", y).finish())
 }
 
-// Offers 5 euros an hour for that turbine to turn aside in a northwest wind.
-fn offer(by: TestClient, turbine: Int, days: Int = 1, payer: Str? = none, yaw: Int = 20) -> Reply {
+// Offers 5 euros an hour for that turbine to turn aside, by default in a northwest wind.
+fn offer(
+  by: TestClient,
+  turbine: Int,
+  days: Int = 1,
+  payer: Str? = none,
+  yaw: Int = 20,
+  from: Str = "NW",
+) -> Reply {
   terms = json.object()
     .put("turbine", turbine)
-    .put("from", "NW")
+    .put("from", from)
     .object("setting", json.object().put("yaw", yaw))
     .put("cents_per_hour", 500)
     .put("days", days)
@@ -255,27 +263,98 @@ test "the game pauses while the server is down" with scenarios {
   })
 }
 
+// The winds that the first day may start with, and for how many days Bo pays Ann in each.
+const promises: List<(Text, Int)> = [("NW", 1), ("WNW", 2), ("NNW", 365)]
+
+fn neighbors_with_deals() -> (TestClient, TestClient) {
+  (ann, bo) = neighbors()
+  for (from, days) in promises {
+    expect ann.put("/turbines/1/settings/{from}", `{"yaw":20}`).status() == 200
+    expect accept(ann, offer(bo, 1, days, from: from)).int_at("first_day") == 1
+  }
+
+  (ann, bo)
+}
+
+// Works out both balances from the hours in the reports, and not from their payments.
+fn expect_each_day_paid_once(ann: TestClient, bo: TestClient) {
+  days_played = next_day() - 1
+  expect days_played >= 1
+  for owner in [ann, bo] {
+    expect owner.get("/reports").int_at("reports.size") == days_played
+    expect owner.get("/deals").int_at("deals.size")
+      == promises.count(((_, days)) => days > days_played)
+  }
+
+  var anns_sales = 0, bos_sales = 0, owed = 0
+  for played in 1..=days_played {
+    (anns, bos) = (ann.get("/reports/{played}"), bo.get("/reports/{played}"))
+    running = promises.filter(((_, days)) => played <= days)
+    expect bos.int_at("summary.to_pay.size") == running.size
+    expect bos.json_at("summary.to_pay") == anns.json_at("summary.to_receive")
+    anns_sales += anns.int_at("summary.sales_cents")
+    bos_sales += bos.int_at("summary.sales_cents")
+    for (from, _) in running { owed += 500 * hours_turned_aside(anns, from).size }
+  }
+
+  expect owed > 0
+  expect balance("ann") == anns_sales + owed - 300_000
+  expect balance("bo") == bos_sales - owed - 300_000
+}
+
 test "whatever fails, each day is reported and paid exactly once" with scenarios {
+  set_time_limit(120s)
   with_short_days(() => {
-    (_, bo) = neighbors()
+    (ann, bo) = neighbors_with_deals()
     simulate(() => wait(2m))
     wait(2m)
-
-    days_played = next_day() - 1
-    expect days_played >= 1 and bo.get("/reports").int_at("reports.size") == days_played
-    var earned = 0
-    for played in 1..=days_played {
-      earned += bo.get("/reports/{played}").int_at("summary.sales_cents")
-    }
-
-    expect balance("bo") == earned - 300_000
+    expect_each_day_paid_once(ann, bo)
   })
 }
 
-// The hours of a report in which the wind was northwest and its first turbine was turned aside.
-fn hours_turned_aside(report: Reply) -> List<Int> {
+// The test above has too many faults to try them all, so this one aims at the moment that matters.
+test "a crash as a day is saved neither loses nor repeats a payment" with scenarios {
+  with_short_days(() => {
+    (ann, bo) = neighbors_with_deals()
+    wait(time_left_today() - 10ms)
+    simulate(only: [:crash, :power_loss], () => wait(1s))
+    wait(90s)
+    expect_each_day_paid_once(ann, bo)
+  })
+}
+
+fn time_left_today() -> Duration {
+  ends_at = time.parse(anonymous().get("/plateau").text_at("ends_at")) else panic("that's a time")
+  ends_at - Clock.now()
+}
+
+test "a deal that's accepted just as a day ends is paid on the day that it names" with scenarios {
+  with_short_days(() => {
+    (ann, bo) = neighbors()
+    offered = offer(bo, 1)
+    wait(time_left_today() - 1s)
+
+    // A simulation resumes the day's job a few milliseconds late.
+    delay = each(0ms, 999ms, 1_005ms, 1_010ms, 2s)
+    first_day = simulate(only: [], () => {
+      wait(delay)
+      accept(ann, offered).int_at("first_day")
+    })
+
+    if delay == 0ms { expect first_day == 1 }
+    if delay == 2s { expect first_day == 2 }
+    wait(150s)
+    for played in 1..=3 {
+      expect bo.get("/reports/{played}").int_at("summary.to_pay.size")
+        == if played == first_day { 1 } else { 0 }
+    }
+  })
+}
+
+// The hours of a report in which the wind came from there and its first turbine was turned aside.
+fn hours_turned_aside(report: Reply, from: Str = "NW") -> List<Int> {
   List.filled_by(24, at => at).filter(at => {
-    report.text_at("weather.{at}.from") == "NW"
+    report.text_at("weather.{at}.from") == from
       and report.json_at("turbines.0.hours.{at}.used") == `{"yaw":20,"power":100}`
   })
 }
