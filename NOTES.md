@@ -36,6 +36,8 @@
 - An offer's payer has to own a plot when it's made.
 - Several neighbors may pay for the same promise, but one neighbor can't pay for it twice at once.
 - A promise to stop a turbine earns nothing in an hour when it would have been parked anyway.
-- An owner may have made at most 100 open offers, and be a party to at most 100 running deals.
+- An owner's running deals and the open offers that they've made come to at most 100. So an offer can
+  be accepted however many deals its maker has, and only the caller's own count is ever a reason to
+  refuse. Offers that were saved over that limit by an older version can still be accepted.
 - If the server is down at the end of several days, it plays just one when it's back, and no day's
   number is skipped.

@@ -7,12 +7,7 @@ import server/verbs { Verbs }
 import ./access
 import ./deal { Deal, Terms }
 import ./reports { Paging }
-import ./state { State, database }
-
-const max_open_offers = 100
-
-// This also limits the work of playing a day.
-const max_running_deals = 100
+import ./state { State, database, max_deals_per_owner }
 
 pub fn add_routes(edit router: http.Router<Text>) {
   router.read("GET /deals", list)
@@ -90,8 +85,11 @@ fn offer(caller: SignedIn<Text>, request: Request, new: NewOffer) -> Response {
     }
 
     access.require_party(deal, tx.user_id)
-    if state.deals.count_by(it => it.offers_from, tx.user_id) >= max_open_offers {
-      fail error.conflict("Withdraw some of your offers first.", code: "too_many_offers")
+    if state.deal_count(tx.user_id) >= max_deals_per_owner {
+      fail error.conflict(
+        "You have as many deals and offers as anyone may.",
+        code: "too_many_offers",
+      )
     }
 
     id = tx.new_id()
@@ -117,10 +115,12 @@ fn accept(caller: SignedIn<Text>, request: Request, id: Str) -> Response {
       fail error.conflict("The payer already pays for that promise.", code: "already_paid_for")
     }
 
-    for party in [deal.payer, deal.payee] {
-      if state.deals.count_by(it => it.running_for, party) >= max_running_deals {
-        fail error.conflict("One of you has as many deals as anyone may.", code: "too_many_deals")
-      }
+    // The offer has held a place for its maker, whose other deals the caller mustn't learn about.
+    if state.deal_count(tx.user_id) >= max_deals_per_owner {
+      fail error.conflict(
+        "You have as many deals and offers as anyone may.",
+        code: "too_many_deals",
+      )
     }
 
     state.deals.put(id, deal)

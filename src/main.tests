@@ -5,6 +5,7 @@ import time
 import server/access_test { Customer }
 import server/request_search
 import server/scenarios { Reply, TestClient, anonymous, as_user, day, kill, start, wait }
+import server/two_worlds
 
 fn with_server(scenario: fn()) { scenarios.run(main, scenario) }
 
@@ -449,14 +450,22 @@ test "a payer still owes after giving up their turbines and land" with scenarios
   })
 }
 
-test "an owner has at most 100 open offers and 100 running deals" with scenarios {
+test "an owner has at most 100 running deals and open offers" with scenarios {
   with_server(() => {
     (ann, bo) = neighbors()
     offers = List.filled_by(100, i => offer(bo, 1, yaw: i % 61 - 30))
     expect refusal(offer(bo, 1)) == (409, "too_many_offers")
     for offered in offers[..61] { expect accept(ann, offered).status() == 200 }
-    for yaw in -19..=19 { expect accept(bo, offer(ann, 2, yaw: yaw)).status() == 200 }
-    expect refusal(accept(bo, offer(ann, 2, yaw: 20))) == (409, "too_many_deals")
+
+    // Each offer that he withdraws makes room for one deal.
+    for at, spare in offers[61..] {
+      wanted = offer(ann, 2, yaw: at - 19)
+      expect refusal(accept(bo, wanted)) == (409, "too_many_deals")
+      expect bo.delete("/deals/{spare.text_at("id")}").status() == 204
+      expect accept(bo, wanted).status() == 200
+    }
+
+    expect refusal(offer(ann, 2, yaw: 20)) == (409, "too_many_offers")
   })
 }
 
@@ -503,4 +512,56 @@ test "the server won't start with a day that's too short, too long or uneven" wi
     start([])
     expect since.exit_codes() == [2]
   })
+}
+
+// Cy is Ann's neighbor too, and his turbine is number 3.
+fn third_neighbor() -> TestClient {
+  cy = sign_up("cy")
+  expect claim_plot(cy, "F6").status() == 201 and build(cy, 4_400, 4_400).status() == 201
+  cy
+}
+
+// The promise isn't kept, since a payment would show in the balances, which are public.
+test "an outsider can't tell that two owners have an offer or a deal" with scenarios {
+  set_time_limit(120s)
+  is_accepted = each(false, true)
+  two_worlds.run(with_server, worlds => {
+    (ann, bo) = neighbors()
+    cy = third_neighbor()
+    secret = worlds.secretly(owner: ann, outsiders: [cy, anonymous()], () => {
+      offered = offer(bo, 1, days: 9)
+      if is_accepted { accept(ann, offered) } else { offered }
+    })
+
+    path = "/deals/{secret.text_at("id")}"
+    expect [cy.get(path), cy.delete(path), accept(cy, secret)].all(reply => reply.status() == 404)
+
+    // He bargains with both of them, even over the same promise.
+    expect accept(cy, offer(ann, 1, days: 9, payer: "cy")).status() == 200
+    expect accept(bo, offer(cy, 2)).status() == 200
+    expect offer(bo, 3).status() == 201
+    worlds.also_get(["/deals?limit=1"])
+  })
+}
+
+// This is too long a scene for `two_worlds`.
+test "an outsider can't count an owner's deals by running into their limit" with scenarios {
+  with_server(() => {
+    (ann, bo) = neighbors()
+    cy = third_neighbor()
+    to_cy = offer(ann, 3)
+    seen = cy.get("/deals").body
+    for i in 0..100 { _ = accept(ann, nth_offer(bo, 1, i)) }
+    expect cy.get("/deals").body == seen
+    expect accept(cy, to_cy).status() == 200
+
+    // Only she learns that she has no room for another.
+    from_cy = offer(cy, 1)
+    expect from_cy.status() == 201 and refusal(accept(ann, from_cy)) == (409, "too_many_deals")
+  })
+}
+
+// Up to 120 offers, each for a different promise.
+fn nth_offer(by: TestClient, turbine: Int, n: Int) -> Reply {
+  offer(by, turbine, yaw: n % 60 - 30, from: if n < 60 { "NW" } else { "SE" })
 }

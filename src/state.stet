@@ -12,6 +12,9 @@ import ./wind { Wind }
 pub const max_plots_per_owner = 3
 const reports_per_batch = 100
 
+// Running deals and open offers together. This also limits the work of playing a day.
+pub const max_deals_per_owner = 100
+
 // About two days' output, so that moving a turbine for each day's forecast doesn't pay.
 pub const building_cost_cents = 300_000
 
@@ -36,10 +39,11 @@ pub TurbineIndexes is store.Indexes<TurbineNumber, Turbine> {
 pub data DealIndexes {
   party: store.Index<Text>,
   turbine: store.Index<TurbineNumber>,
-  offers_from: store.Index<Text>,
+
+  // An offer counts toward its maker's limit, and a running deal toward both parties'.
+  counts_for: store.Index<Text>,
 
   // These have only the deals that are running.
-  running_for: store.Index<Text>,
   last_day: store.Index<Int>,
   promise: store.Index<(Text, TurbineNumber, Text, Int, Int)>,
 }
@@ -50,17 +54,15 @@ pub DealIndexes is store.Indexes<Text, Deal> {
     @party.add(deal.payer)
     @party.add(deal.payee)
     @turbine.add(terms.turbine)
+    @counts_for.add(deal.offered_by())
     if deal.last_day() is some(last_day) {
-      @running_for.add(deal.payer)
-      @running_for.add(deal.payee)
+      @counts_for.add(deal.offered_to())
       @last_day.add(last_day)
 
       // So that nobody pays twice for the same hour.
       @promise.add_unique(
         (deal.payer, terms.turbine, terms.from.name, terms.setting.yaw, terms.setting.power)
       )
-    } else {
-      @offers_from.add(deal.offered_by())
     }
   }
 }
@@ -83,6 +85,8 @@ pub State is store.Tables
 pub const database = saved_state.Database<State>.new()
 
 pub fn State.plot_count(self, owner: Str) -> Int { @plots.count_by(it => it.owner, owner) }
+
+pub fn State.deal_count(self, owner: Str) -> Int { @deals.count_by(it => it.counts_for, owner) }
 
 pub fn State.owner(self, id: Str) -> Owner {
   @owners.get(id) else panic("an owner is only removed along with all that they own")
@@ -271,6 +275,18 @@ pub State is saved_state.Stored {
     kept_deals_are_agreed =
       tx.keeps_rule("a deal is agreed by both parties, and then binds them", deals_are_agreed)
     proved require kept_deals_are_agreed
+
+    // An owner who is over the limit from before it counted offers keeps what they have.
+    within_limit = deals.all_changes(before.deals, (_, _, now) => {
+      deal = now else return true
+      [deal.payer, deal.payee].all(
+        id => after.deal_count(id) <= max(before.deal_count(id), max_deals_per_owner)
+      )
+    })
+
+    kept_within_limit =
+      tx.keeps_rule("nobody gets more deals and offers than they may", within_limit)
+    proved require kept_within_limit
 
     no_deals_left = turbines.all_changes(before.turbines, (number, _, _) => {
       turbines.has(number) or deals.count_by(it => it.turbine, number) == 0

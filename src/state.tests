@@ -127,6 +127,14 @@ test "either party may drop an offer, but a deal lasts until its days or its tur
   expect not is_allowed_from(running, "ann", state => state.turbines.remove(1))
 }
 
+test "nobody gets more deals and offers than they may" {
+  count = each(99, 100, 101)
+  var before = example_state()
+  for i in 0..count { before.deals.put("{i}", bos_offer) }
+  expect is_allowed_from(before, "bo", state => state.deals.put("new", bos_offer)) == (count == 99)
+  expect is_allowed_from(before, "ann", state => state.deals.put("0", accepted))
+}
+
 test "a deal ends with its last day" {
   days = each(1, 2)
   deal = Deal { ..accepted, terms: Terms { ..accepted.terms, days } }
