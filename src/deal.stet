@@ -45,3 +45,10 @@ pub fn Deal.last_day(self) -> Int? { @first_day.map(first => first + @terms.days
 pub fn Deal.runs_on(self, day: Int) -> Bool {
   @first_day is some(first) and first <= day < first + @terms.days
 }
+
+// Who pays whom, for which turbine, wind, yaw and power.
+pub type Promise = (Text, Text, TurbineNumber, Text, Int, Int)
+
+pub fn Deal.promise(self) -> Promise {
+  (@payer, @payee, @terms.turbine, @terms.from.name, @terms.setting.yaw, @terms.setting.power)
+}

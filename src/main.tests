@@ -415,6 +415,24 @@ test "a deal is between two landowners, and is theirs alone" with scenarios {
   })
 }
 
+test "a payer may pay for two promises that differ in any one way" with scenarios {
+  with_server(() => {
+    (ann, bo) = neighbors()
+    expect build(ann, 4_200, 5_400).int_at("number") == 3
+    first = `{"terms":{"turbine":1,"from":"NW","setting":{"yaw":20,"power":90},"cents_per_hour":5,"days":5}}`
+    others = [
+      first.replace("1", "3"),
+      first.replace("NW", "W"),
+      first.replace("20", "21"),
+      first.replace("90", "91"),
+    ]
+    expect accept(ann, bo.post("/deals", first)).status() == 200
+    for body in others { expect accept(ann, bo.post("/deals", body)).status() == 200 }
+    expect refusal(accept(ann, bo.post("/deals", first.replace("5", "6"))))
+      == (409, "already_paid_for")
+  })
+}
+
 test "a deal ends if its turbine is taken down or its payer leaves" with scenarios {
   with_short_days(() => {
     (ann, bo) = neighbors()

@@ -3,7 +3,7 @@ import server/private_rows { Private }
 import server/saved_state { Tx }
 import server/store
 import ./day { Layout }
-import ./deal { Deal }
+import ./deal { Deal, Promise }
 import ./land { Plot }
 import ./report { Report }
 import ./turbine { Turbine, TurbineNumber }
@@ -45,24 +45,21 @@ pub data DealIndexes {
 
   // These have only the deals that are running.
   last_day: store.Index<Int>,
-  promise: store.Index<(Text, TurbineNumber, Text, Int, Int)>,
+  promise: store.Index<Promise>,
 }
 
 pub DealIndexes is store.Indexes<Text, Deal> {
   fn add_keys(edit self, _id: Text, deal: Deal) {
-    terms = deal.terms
     @party.add(deal.payer)
     @party.add(deal.payee)
-    @turbine.add(terms.turbine)
+    @turbine.add(deal.terms.turbine)
     @counts_for.add(deal.offered_by())
     if deal.last_day() is some(last_day) {
       @counts_for.add(deal.offered_to())
       @last_day.add(last_day)
 
       // So that nobody pays twice for the same hour.
-      @promise.add_unique(
-        (deal.payer, terms.turbine, terms.from.name, terms.setting.yaw, terms.setting.power)
-      )
+      @promise.add_unique(deal.promise())
     }
   }
 }
