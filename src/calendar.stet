@@ -42,8 +42,11 @@ fn play_day(edit state: State, edit tx: Tx) {
   hours = weather.draw_hours(edit rng, state.forecast)
   report_day(edit state, hours)
   state.remove_deals(state.deals.all_with_key(it => it.last_day, state.day).keys())
+
+  // These steps are for the rule that a deal ends with its last day.
   prove every id: Text { state.deals.row(id)?.last_day() != state.day }
   prove state.deals.rows_with(it => it.last_day, state.day).size() == 0
+
   tx.log_after_commit("played day {state.day}")
   state.day += 1
   state.forecast = weather.draw_forecast(edit rng)
@@ -67,9 +70,6 @@ fn report_day(edit state: State, hours: [Wind]) {
   }
 
   reports = day.play(state.day, hours, state.layout(), state.running_deals())
-  prove every number: Int {
-    if state.turbines.row(number) is some(turbine) { reports.has(turbine.owner) }
-  }
 
   prove every id: Text {
     if state.deals.row(id) is some(deal) and deal.runs_on(state.day) {

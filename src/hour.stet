@@ -52,14 +52,8 @@ pub fn play(wind: Wind, turbines: [Placed]) -> List<Outcome> {
   }
 
   flows = flow.blow(wind, turbines)
-  prove every air in flows { turbines.has(air.turbine) }
   prove every number: TurbineNumber {
     flows.map(air => air.turbine).count(turbine => turbine.number == number)
-      == turbines.count(turbine => turbine.number == number)
-  }
-
-  prove every number: TurbineNumber {
-    flows.count(air => air.turbine.number == number)
       == turbines.count(turbine => turbine.number == number)
   }
 
@@ -92,7 +86,6 @@ fn outcome_of(wind: Wind, air: Flow) -> Outcome {
   proof rotor.slower_air_never_gives_more(wanted, wind, air.speed, wind.speed)
   output_wh = rotor.output_wh(wanted, wind, air.speed)
   loss_wh = rotor.output_wh(wanted, wind, wind.speed) - output_wh
-  prove loss_wh >= 0
   Outcome {
     number: air.turbine.number,
     speed: air.speed,

@@ -45,10 +45,6 @@ pub proof fn slower_air_never_gives_more(wanted: Setting, wind: Wind, slow: Spee
 
   prove slow.units * slow.units <= fast.units * fast.units
   prove slow.units * slow.units * slow.units <= fast.units * fast.units * fast.units
-
-  if setting_used(wanted, wind, slow) is some(used) {
-    prove setting_used(wanted, wind, fast) == used
-  }
 }
 
 // The part of the wind's available power that the turbine takes, which sets how deep its wake is.

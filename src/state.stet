@@ -162,13 +162,7 @@ pub fn State.remove_deals(edit self, ids: [Text]) {
     @deals.row(id) == if ids.has(id) { none } else { (old @deals).row(id) }
   }
 
-  for done, id in ids {
-    invariant every each: Text {
-      @deals.row(each) == if ids[..done].has(each) { none } else { (old @deals).row(each) }
-    }
-
-    @deals.remove(id)
-  }
+  for id in ids { @deals.remove(id) }
 }
 
 // Those that end soonest come first.
@@ -217,6 +211,8 @@ pub fn State.remove_member(edit self, edit tx: Tx, _member_id: Str) -> Bool {
 
   @remove_turbines_of(tx.user_id)
   @remove_deals(@deals.all_with_key(it => it.party, tx.user_id).keys())
+
+  // The rules count by the indexes, and these steps say why those counts are now 0.
   prove every number: Int { @turbines.row(number)?.owner != tx.user_id }
   prove every id: Text {
     if @deals.row(id) is some(deal) { not deal.has_party(tx.user_id) }
