@@ -45,6 +45,7 @@ pub fn play(
     each.turbines.map(played => played.number) == layout.numbers_of(owner)
   }
 
+  // A report is of this day, its summary is of its own turbines, and what those show is true.
   claim every _, each in result {
     each.summary.day == day and each.weather == weather and each.summary.adds_up(each.turbines)
   }
@@ -136,6 +137,7 @@ fn play_turbines(weather: [Wind], layout: Layout) -> List<TurbineDay> {
     .map((number, outcomes) => add_up(number, outcomes, weather, layout))
 }
 
+// Only the claims need the weather.
 fn add_up(
   number: TurbineNumber,
   outcomes: [Outcome],

@@ -40,7 +40,16 @@ pub fn Deal.offered_to(self) -> Str {
   if @offered_by_payer { @payee } else { @payer }
 }
 
-pub fn Deal.last_day(self) -> Int? { @first_day.map(first => first + @terms.days - 1) }
+pub fn Deal.last_day(self) -> Int? {
+  // A deal is removed after this day, so it has to be the last that's paid for.
+  claim if result is some(last) {
+    @runs_on(last) and not @runs_on(last + 1)
+  } else {
+    @first_day is none
+  }
+
+  @first_day.map(first => first + @terms.days - 1)
+}
 
 pub fn Deal.runs_on(self, day: Int) -> Bool {
   @first_day is some(first) and first <= day < first + @terms.days

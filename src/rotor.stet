@@ -28,6 +28,13 @@ pub fn setting_used(wanted: Setting, wind: Wind, speed: Speed) -> Setting? {
   claim (result == wanted)
     == (3 <= speed and wind.speed < 25 and (wanted.yaw == 0 or wind.speed < 15))
 
+  // So no deal can be paid for a setting that isn't the table's, unless a gale forced it.
+  claim if result is some(used) {
+    used.power == wanted.power and used.yaw == (if wind.speed < 15 { wanted.yaw } else { 0 })
+  }
+
+  claim (result is none) == (speed < 3 or wind.speed >= 25)
+
   if speed < cut_in_speed or wind.speed >= storm_speed { return none }
   if wind.speed >= yaw_lock_speed { Setting { ..wanted, yaw: 0 } } else { wanted }
 }
