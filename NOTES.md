@@ -9,6 +9,8 @@
   turbines, tables and deals as they stand then. So a change counts for the whole of the current day.
 - **What may neighbors see?** Here turbines, tables and balances are public, since bargaining needs
   them. So a close watcher of balances could work out roughly what a deal pays.
+- **Should an open offer use up one of an owner's 100 deals?** Here it does. Otherwise accepting it
+  could be refused because of its maker's other deals, which would give those away.
 - **Who may join?** Here anyone who can reach the service may. Nothing stops one person from opening
   several accounts, to hold more land or to pay themselves, and an idle owner keeps their land.
 
@@ -19,7 +21,9 @@
 4. I'm only bound by a deal that I agreed to, and what I pay is what my neighbor gets.
 5. Nobody else can change my plots, my turbines or their settings.
 6. Each day is played and paid once, and its report never changes.
-7. Nobody else sees my reports, and only its two parties see a deal.
+7. Nobody else sees my reports, and only its two parties see a deal. No reply or refusal depends on
+   other people's deals, apart from the public balances.
+8. My balance only changes by what I pay to build, and by the `net_cents` of each day's report.
 
 ## Other rules
 - A balance may be negative, and nothing is refused for lack of money. It stays with an owner who

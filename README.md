@@ -90,26 +90,64 @@ speed in m/s.
 `GET /deals` and `GET /reports` take `limit` (up to 100), and `from`, which is the last page's `next`.
 
 ## What's proved, and what isn't
-Proved, for every input:
+The proofs are about calls that return, so they don't rule out a panic. They trust the library's
+store, and that sign-in finds the right member.
+
+**Wakes and blame,** proved for every plateau and all weather:
 - In any hour, a turbine is slowed only by wakes from turbines that stand strictly upwind of it,
   and only those are blamed. Slower air never gives more output.
+- Each turbine is in its owner's report and no other. A reported hour's setting, output and loss
+  follow from that hour's wind, the turbine's table and the speed that's shown. That speed is under
+  the wind's only if some turbine stood upwind.
+- A report only blames a turbine that stood upwind that day, under its owner's name, and for no more
+  than was lost in those hours. It blames an owner for exactly what it blames on their turbines.
 - The blame adds up exactly to the loss: for a turbine's hour, for its day, and for an owner's day.
   Each hour's shares are within a watt-hour of their exact proportions.
-- A payment is the deal's price for each hour in which the turbine's report shows the promised
+- What you're told that you cost a neighbor is what they're told that they lost to you, as long as
+  no two owners have the same name.
+- *Only tested:* that within those bounds, a report's speeds and shares are the wake model's.
+
+**Payments,** proved in the same way:
+- A deal has one payment on each of its days, and none on any other, or while it's only an offer.
+- That's the deal's price for each hour in which the promised turbine's report shows the promised
   wind and setting, and for no other hour.
-- No route changes someone else's plots or turbines.
-- A stored report can only be read for the member that it's saved under.
+- Both parties' reports have the same payment, and nobody else's has it. `net_cents` is sales plus
+  what's received, less what's paid, so deals neither make nor lose money.
 
-Checked on every change, which is refused if it breaks one:
-- A deal starts only when one party offers it and the other accepts it unchanged, and it can't be
-  altered or dropped early. Nobody pays for the same promise twice at once.
-- Days are played one at a time, and a saved report never changes.
+**Saved data,** proved for every route and job, and also checked on every change:
+- Nobody changes someone else's plots or turbines, and a turbine never moves.
+- A deal starts only when one party offers it and the other accepts it unchanged. It can't be
+  altered, and it ends just when its last day is played, its turbine goes or a party leaves.
+- Nobody's running deals and open offers grow past 100.
+- A balance starts at 0, and only changes by the cost of a turbine that its owner builds, or by the
+  `net_cents` of their report as that's saved. Only deleting the account gets rid of it.
+- Days are played one at a time, and everyone with a turbine or a running deal gets a report. A
+  saved report never changes, and is only deleted with its account.
 
-Only tested:
-- The wake model's numbers, the compass, the weather, and the rules for land and building.
-- Gathering the hours into the right owner's report, matching each deal to its days and its turbine,
-  and moving the balances, so that what one neighbor pays the other gets.
-- That only its parties see a deal, and that a crash neither loses nor repeats a day.
+It's also proved that the reports which are saved are those of a day played on all the stored
+turbines and running deals, and that an offer's recipient isn't refused unless they're at their limit
+or its payer already pays for that promise.
+
+**Privacy,** proved:
+- A stored report can only be read for the member that it's saved under, or by the rule that
+  compares it with their balance.
+- Your list of deals has only your own. Other people's deals make no difference to whether you can
+  see, offer, accept or drop one, to the deal that you're shown, or to the refusal that you get.
+- *Only tested:* that the handlers pass on those answers and nothing more, and that no other route,
+  id or page depends on other people's deals. The server is run with and without a secret deal, and
+  an outsider has to be sent the same. A day is played with and without them too.
+- *Not hidden:* balances are public, so they show what deals have paid. Timing isn't checked.
+
+**Only checked on every change,** which is refused if it breaks one:
+- A turbine stands on its owner's land.
+- Nobody pays for the same promise twice at once.
+
+**Only tested:**
+- The wake model's numbers, the compass, the weather, looking up a table's row, and the other rules
+  for land and building.
+- That other valid requests are accepted, that a day is played when it ends, and that a report is
+  sent as it was saved.
+- That a crash or a power cut neither loses nor repeats a day or a deal's payment.
 - A full plateau of 48 owners, 432 turbines and 2,400 deals, where a day takes about 60 ms to play.
 
 NOTES.md has the open questions and the finer rules.
