@@ -523,6 +523,17 @@ test "the map shows the forecast's wind or a chosen one, and escapes names" with
   })
 }
 
+// XML forbids these two characters, and a browser shows none of a picture that has one.
+test "no owner's name can break the map" with scenarios {
+  (forbidden, encoded) = each(("\u{FFFE}", "%EF%BF%BE"), ("\u{FFFF}", "%EF%BF%BF"))
+  with_server(() => {
+    expect claim_plot(sign_up("a{encoded}b"), "E5").status() == 201
+    picture = anonymous().get("/map.svg").body
+    expect not picture.contains(forbidden)
+    expect picture.contains("E5 a\u{FFFD}b")
+  })
+}
+
 test "the server won't start with a day that's too short, too long or uneven" with scenarios {
   length = each("0s", "1500ms", "25h")
   scenarios.run(main, autostart: false, settings: ["DAY_LENGTH={length}"], () => {
