@@ -27,7 +27,7 @@ fn show_map(_: Anyone, request: Request, chosen: ChosenWind) -> Response {
     draw(state, wind)
   })
 
-  http.bytes(200, "image/svg+xml", copy svg.text().bytes)
+  http.bytes(200, "image/svg+xml", svg.xml().into_bytes())
 }
 
 fn draw(state: State, wind: Wind) -> Html {
