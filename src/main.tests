@@ -487,6 +487,20 @@ test "an owner has at most 100 running deals and open offers" with scenarios {
   })
 }
 
+test "spare accounts can't pile up offers by passing one plot around" with scenarios {
+  with_server(() => {
+    (ann, _) = neighbors()
+    for name in ["cy", "dee", "eli"] {
+      spare = sign_up(name)
+      _ = claim_plot(spare, "E5")
+      _ = offer(spare, 1)
+      _ = spare.delete("/plots/E5")
+    }
+
+    expect ann.get("/deals").int_at("deals.size") == 1
+  })
+}
+
 fn try_stopping(by: TestClient, turbine: Int, from: Str) -> Reply {
   wind = `{"from":"FROM","speed":8}`.replace("FROM", from)
   change = `{"turbine":NUMBER,"setting":{"power":0}}`.replace("NUMBER", "{turbine}")
