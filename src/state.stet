@@ -43,6 +43,9 @@ pub data DealIndexes {
   // An offer counts toward its maker's limit, and a running deal toward both parties'.
   counts_for: store.Index<Text>,
 
+  // This has only the open offers.
+  offered_by: store.Index<Text>,
+
   // These have only the deals that are running.
   last_day: store.Index<Int>,
   promise: store.Index<Promise>,
@@ -54,6 +57,7 @@ pub DealIndexes is store.Indexes<Text, Deal> {
     @party.add(deal.payee)
     @turbine.add(deal.terms.turbine)
     @counts_for.add(deal.offered_by())
+    if deal.is_offer() { @offered_by.add(deal.offered_by()) }
     if deal.last_day() is some(last_day) {
       @counts_for.add(deal.offered_to())
       @last_day.add(last_day)
@@ -84,6 +88,8 @@ pub const database = saved_state.Database<State>.new()
 pub fn State.plot_count(self, owner: Str) -> Int { @plots.count_by(it => it.owner, owner) }
 
 pub fn State.deal_count(self, owner: Str) -> Int { @deals.count_by(it => it.counts_for, owner) }
+
+pub fn State.offer_count(self, maker: Str) -> Int { @deals.count_by(it => it.offered_by, maker) }
 
 pub fn State.owner(self, id: Str) -> Owner {
   @owners.get(id) else panic("an owner is only removed along with all that they own")
@@ -280,6 +286,20 @@ pub State is saved_state.Stored {
     kept_within_limit =
       tx.keeps_rule("nobody gets more deals and offers than they may", within_limit)
     proved require kept_within_limit
+
+    // Accounts are free but land is scarce, so this is what limits the number of offers in all. A
+    // payee who makes an offer has a turbine, and so has land.
+    offers_need_land = deals.all_changes(before.deals, (_, was, now) => {
+      (none, some(offer)) = (was, now) else return true
+      after.plot_count(offer.payer) > 0
+    })
+      and plots.all_old_rows(before.plots, owner => {
+        after.plot_count(owner) > 0 or after.offer_count(owner) == 0
+      })
+
+    kept_offers_need_land =
+      tx.keeps_rule("an offer's payer has land, and its maker keeps some", offers_need_land)
+    proved require kept_offers_need_land
 
     no_deals_left = turbines.all_changes(before.turbines, (number, _, _) => {
       turbines.has(number) or deals.count_by(it => it.turbine, number) == 0

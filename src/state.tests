@@ -7,6 +7,7 @@ import ./rotor
 
 const anns_plot = Plot { column: 5, row: 5 }
 const empty_plot = Plot { column: 5, row: 6 }
+const bos_plot = Plot { column: 6, row: 6 }
 const free_plot = Plot { column: 6, row: 5 }
 const anns_turbine = Turbine { owner: "ann", spot: Spot { x: 4_400, y: 4_400 } }
 
@@ -29,6 +30,7 @@ fn example_state() -> State {
   add_report(edit state, "ann", 1)
   for name in ["ann", "bo"] { state.owners.put(name, Owner { name }) }
   for plot in [anns_plot, empty_plot] { state.plots.put(plot, "ann") }
+  state.plots.put(bos_plot, "bo")
   state.turbines.put(1, anns_turbine)
   state
 }
@@ -133,6 +135,20 @@ test "nobody gets more deals and offers than they may" {
   for i in 0..count { before.deals.put("{i}", bos_offer) }
   expect is_allowed_from(before, "bo", state => state.deals.put("new", bos_offer)) == (count == 99)
   expect is_allowed_from(before, "ann", state => state.deals.put("0", accepted))
+}
+
+test "an offer's payer has land, and its maker keeps some" {
+  var landless = example_state()
+  landless.plots.remove(bos_plot)
+  asking = Deal { ..bos_offer, offered_by_payer: false }
+  expect not is_allowed_from(landless, "bo", state => state.deals.put("d", bos_offer))
+  expect not is_allowed_from(landless, "ann", state => state.deals.put("d", asking))
+
+  expect not is_allowed_from(with_deal(bos_offer), "bo", state => state.plots.remove(bos_plot))
+  expect is_allowed_from(with_deal(asking), "ann", state => state.plots.remove(empty_plot))
+  for deal in [asking, accepted] {
+    expect is_allowed_from(with_deal(deal), "bo", state => state.plots.remove(bos_plot))
+  }
 }
 
 test "a deal ends with its last day" {
@@ -275,12 +291,11 @@ test "only a day's play changes someone else's balance" {
 
 test "a removed member's rows are deleted, and nobody else's are" {
   var state = example_state(), tx = saved_state.fake_tx("ann", Moment.epoch())
-  state.plots.put(free_plot, "bo")
   for day in 2..=150 { add_report(edit state, "ann", day) }
   add_report(edit state, "bo", 1)
   expect state.remove_member(edit tx, "ann")
   expect not state.remove_member(edit tx, "ann")
   expect state.reports.all().keys() == [("bo", 1)]
-  expect state.plots.all().keys() == [free_plot] and state.owners.all().keys() == ["bo"]
+  expect state.plots.all().keys() == [bos_plot] and state.owners.all().keys() == ["bo"]
   expect state.turbines.size() == 0
 }
