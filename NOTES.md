@@ -37,7 +37,9 @@
 - Deleting an account removes its plots, turbines, deals, balance and reports within moments.
 - An offer lasts until it's accepted, declined or withdrawn, or its turbine is taken down. A deal
   or an offer that has ended gets 404, and the reports are its only record.
-- An offer's payer has to own a plot when it's made.
+- An offer's payer has to own a plot when it's made. Its maker can't give up their last plot while
+  it's open (`has_open_offers`), so there are never more than 100 open offers for each landowner.
+  Offers that an older version kept for a maker with no land stay until they're answered.
 - Several neighbors may pay for the same promise, but one neighbor can't pay for it twice at once.
 - A promise to stop a turbine earns nothing in an hour when it would have been parked anyway.
 - An owner's running deals and the open offers that they've made come to at most 100. So an offer can

@@ -501,6 +501,33 @@ test "spare accounts can't pile up offers by passing one plot around" with scena
   })
 }
 
+test "an owner keeps their last plot until their own offers are withdrawn" with scenarios {
+  with_server(() => {
+    (ann, _) = neighbors()
+    cy = sign_up("cy")
+    for plot in ["E5", "E6"] { _ = claim_plot(cy, plot) }
+    made = offer(cy, 1)
+    expect offer(ann, 1, payer: "cy").status() == 201
+    expect cy.delete("/plots/E5").status() == 204
+    expect refusal(cy.delete("/plots/E6")) == (409, "has_open_offers")
+    expect cy.delete("/deals/{made.text_at("id")}").status() == 204
+    expect cy.delete("/plots/E6").status() == 204
+  })
+}
+
+test "an offer and giving up the last plot can't both succeed at once" with scenarios {
+  with_server(() => {
+    _ = neighbors()
+    cy = sign_up("cy")
+    _ = claim_plot(cy, "E5")
+    statuses = simulate(only: [], () => tasks.map_index(2, i => {
+      if i == 0 { offer(cy, 1).status() } else { cy.delete("/plots/E5").status() }
+    }))
+
+    expect (statuses[0], statuses[1]) is (201, 409) | (409, 204)
+  })
+}
+
 fn try_stopping(by: TestClient, turbine: Int, from: Str) -> Reply {
   wind = `{"from":"FROM","speed":8}`.replace("FROM", from)
   change = `{"turbine":NUMBER,"setting":{"power":0}}`.replace("NUMBER", "{turbine}")

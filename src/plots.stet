@@ -49,6 +49,10 @@ fn give_up_plot(caller: SignedIn<Text>, request: Request, plot: Plot) -> Respons
     }
 
     state.plots.remove(plot)
+    if state.plot_count(tx.user_id) == 0 and state.offer_count(tx.user_id) > 0 {
+      fail error.conflict("Withdraw your offers, or keep a plot.", code: "has_open_offers")
+    }
+
     http.empty(204)
   })
 }

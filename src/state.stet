@@ -162,6 +162,22 @@ fn State.remove_turbines_of(edit self, owner: Str) {
   }
 }
 
+fn State.remove_plots_of(edit self, owner: Str) {
+  claim identical(self, State { ..old self, plots: @plots })
+  claim every plot: Plot {
+    @plots.row(plot) == if (old @plots).row(plot) == owner { none } else { (old @plots).row(plot) }
+  }
+
+  owned = @plots.all_with_key(it => it.owner, owner).keys()
+  for done, plot in owned {
+    invariant every each: Plot {
+      @plots.row(each) == if owned[..done].has(each) { none } else { (old @plots).row(each) }
+    }
+
+    @plots.remove(plot)
+  }
+}
+
 pub fn State.remove_deals(edit self, ids: [Text]) {
   claim identical(self, State { ..old self, deals: @deals })
   claim every id: Text {
@@ -217,6 +233,7 @@ pub fn State.remove_member(edit self, edit tx: Tx, _member_id: Str) -> Bool {
 
   @remove_turbines_of(tx.user_id)
   @remove_deals(@deals.all_with_key(it => it.party, tx.user_id).keys())
+  @remove_plots_of(tx.user_id)
 
   // The rules count by the indexes, and these steps say why those counts are now 0.
   prove every number: Int { @turbines.row(number)?.owner != tx.user_id }
@@ -226,13 +243,13 @@ pub fn State.remove_member(edit self, edit tx: Tx, _member_id: Str) -> Bool {
 
   prove @turbines.rows_with(it => it.owner, tx.user_id).size() == 0
   prove @deals.rows_with(it => it.party, tx.user_id).size() == 0
+  prove @deals.rows_with(it => it.offered_by, tx.user_id).size() == 0
   prove every number: TurbineNumber {
     if (old @turbines).row(number)?.owner == tx.user_id {
       @deals.rows_with(it => it.turbine, number).size() == 0
     }
   }
 
-  for plot in @plots.all_with_key(it => it.owner, tx.user_id).keys() { @plots.remove(plot) }
   @owners.remove(tx.user_id)
   @reports.remove_range(:under(tx.user_id), limit: reports_per_batch).size == reports_per_batch
 }
