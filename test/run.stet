@@ -1,5 +1,6 @@
 // Runs the built server on a full plateau: 48 owners, 432 turbines with full tables, and as many
 // deals as they may have. It kills the server, has it play some days, and checks that they add up.
+// Then everyone leaves, and one turbine gets as many offers as the land allows.
 //
 // It runs in an empty folder, with the program's path in PROGRAM, a free port in PORT, and its
 // address in URL.
@@ -11,14 +12,17 @@ import unix
 import web
 
 const owner_count = 48
+const plot_count = 144
 const deals_paid_by_each = 50
 const compass = "N NNE NE ENE E ESE SE SSE S SSW SW WSW W WNW NW NNW"
 
 data Login is Json { name: Text, password: Text }
 data Joined is Json { token: Text }
-data Plateau is Json { day: Int, open_plots: List<Text> }
+data Standing is Json { owner: Text }
+data Plateau is Json { day: Int, standings: List<Standing>, open_plots: List<Text> }
 data Built is Json { number: Int }
 data Offered is Json { id: Text }
+data DealPage is Json { deals: List<Offered> }
 data Yawed is Json { yaw: Int }
 data Change is Json { turbine: Int, setting: Yawed }
 data Share is Json { wh: Int }
@@ -57,10 +61,15 @@ fn sign_up(url: Url, name: Str) -> web.Client {
   api
 }
 
-// Claims an open plot, and builds three turbines on it that turn aside in every wind.
-fn develop_a_plot(api: web.Client) {
+fn claim_a_plot(api: web.Client) -> Text {
   plot = api.get_json<Plateau>("/plateau").open_plots[0]
   _ = api.post("/plots", :json(json.object().put("plot", plot).finish()))
+  plot
+}
+
+// Claims an open plot, and builds three turbines on it that turn aside in every wind.
+fn develop_a_plot(api: web.Client) {
+  plot = claim_a_plot(api)
   column = Int(plot[0]) - Int('A')
   row = (plot[1..].to_int() else panic("a plot ends in its row")) - 1
 
@@ -74,17 +83,22 @@ fn develop_a_plot(api: web.Client) {
   }
 }
 
+// Returns the offer's id.
+fn offer(payer: web.Client, turbine: Int, from: Str, cents_per_hour: Int) -> Text {
+  terms = json.object()
+    .put("turbine", turbine)
+    .put("from", from)
+    .object("setting", json.object().put("yaw", 10))
+    .put("cents_per_hour", cents_per_hour)
+    .put("days", 365)
+  payer.post_json<Offered>("/deals", json.object().object("terms", terms).finish()).id
+}
+
 // The payee's nine turbines are numbered from `first_turbine`.
 fn make_deals(payer: web.Client, payee: web.Client, first_turbine: Int) {
   points = compass.words().list()
   for i in 0..deals_paid_by_each {
-    terms = json.object()
-      .put("turbine", first_turbine + i % 9)
-      .put("from", points[i % 16])
-      .object("setting", json.object().put("yaw", 10))
-      .put("cents_per_hour", 100 + i)
-      .put("days", 365)
-    id = payer.post_json<Offered>("/deals", json.object().object("terms", terms).finish()).id
+    id = offer(payer, first_turbine + i % 9, points[i % 16], 100 + i)
     _ = payee.post("/deals/{id}/accept", :json(json.object().finish()))
   }
 }
@@ -114,6 +128,35 @@ fn read_everything(api: web.Client) {
   _ = api.post("/trials", :json(trial.put("changes", changes).finish()))
 }
 
+// Returns once their land is free.
+fn leave(url: Url, owners: [web.Client]) {
+  password = json.object().put("password", "a long password").finish()
+  for api in owners {
+    _ = api.request("/me", web.Request { method: "DELETE", body: :json(password) })
+  }
+
+  visitor = web.Client { site: web.site(url) }
+  deadline = Clock.monotonic() + 60s
+  while not visitor.get_json<Plateau>("/plateau").standings.is_empty() {
+    if Clock.monotonic() > deadline { panic("their land isn't freed") }
+    _ = tasks.sleep(200ms)
+  }
+}
+
+// Every other plot's owner makes 100 offers for the next turbine, which can still be taken down.
+fn bury_a_turbine_in_offers(url: Url) {
+  (payee, turbine) = (sign_up(url, "payee"), owner_count * 9 + 1)
+  develop_a_plot(payee)
+  for i in 1..plot_count {
+    payer = sign_up(url, "payer{i}")
+    _ = claim_a_plot(payer)
+    for cents in 1..=100 { _ = offer(payer, turbine, "NW", cents) }
+  }
+
+  _ = payee.request("/turbines/{turbine}", web.Request { method: "DELETE" })
+  if not payee.get_json<DealPage>("/deals").deals.is_empty() { panic("an offer is left") }
+}
+
 fn main() {
   url = settings.url("URL") else panic("URL isn't set")
   var server = start("24h")
@@ -136,6 +179,8 @@ fn main() {
   check_day(owners, day)
   check_day(owners, day + 1)
   read_everything(owners[owner_count - 1])
+  leave(url, owners)
+  bury_a_turbine_in_offers(url)
 
   // On Windows, :term is a kill.
   stopped = exec.stop(server, :term, 10s)
