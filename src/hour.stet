@@ -80,6 +80,11 @@ fn outcome_of(wind: Wind, air: Flow) -> Outcome {
   claim result.follows(wind, air.turbine.wanted)
   claim result.blames.map(blame => blame.source) == air.shades.map(shade => shade.source)
 
+  spec all_weight = air.shades.sum(shade => shade.weight())
+  claim every i, blame in result.blames {
+    is_fair(blame.wh, result.loss_wh, air.shades[i].weight(), all_weight)
+  }
+
   wanted = air.turbine.wanted
 
   // This is why a loss is never negative.
