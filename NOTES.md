@@ -8,11 +8,17 @@
 - **When does a change take effect?** Here all 24 hours are played at the day's end, with the
   turbines, tables and deals as they stand then. So a change counts for the whole of the current day.
 - **What may neighbors see?** Here turbines, tables and balances are public, since bargaining needs
-  them. So a close watcher of balances could work out roughly what a deal pays.
+  them. So from the balances, their own report's weather and some trials, a neighbor can work out to
+  the cent what an owner gained or lost by deals that day. Should balances be hidden or rounded?
 - **Should an open offer use up one of an owner's 100 deals?** Here it does. Otherwise accepting it
   could be refused because of its maker's other deals, which would give those away.
 - **Who may join?** Here anyone who can reach the service may. Nothing stops one person from opening
-  several accounts, to hold more land or to pay themselves, and an idle owner keeps their land.
+  several accounts, to hold more land or to pay themselves, and an idle owner keeps their land. A
+  spare account can pay its maker €24,000 a day for each turbine, many times its sales, and then be
+  deleted with its debt. Each account that ever held a plot also makes the map and trials a little
+  slower, until it's deleted. Should joining need an invitation?
+- **Should a name be free as soon as its account is deleted?** Here it is. So for a moment two owners
+  can share it, and a day that's played just then lists them as one in others' reports.
 
 ## What must always hold
 1. My turbine is never slowed by one that stands downwind of it, or level with it.
@@ -39,7 +45,8 @@
   or an offer that has ended gets 404, and the reports are its only record.
 - An offer's payer has to own a plot when it's made. Its maker can't give up their last plot while
   it's open (`has_open_offers`), so there are never more than 100 open offers for each landowner.
-  Offers that an older version kept for a maker with no land stay until they're answered.
+  Offers that an older version kept for a maker with no land stay open.
+- The map shows U+FFFD in place of any character of a name that XML forbids.
 - Several neighbors may pay for the same promise, but one neighbor can't pay for it twice at once.
 - A promise to stop a turbine earns nothing in an hour when it would have been parked anyway.
 - An owner's running deals and the open offers that they've made come to at most 100. So an offer can

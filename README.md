@@ -13,7 +13,7 @@ and may gain a neighbor a lot, so owners bargain over who turns aside. The riche
 |-|-|-|
 | `DAY_LENGTH` | `24h` | How often a day is played, in whole seconds from `1s` to `24h`. By default that's at midnight UTC |
 | `HOST`, `PORT` | `127.0.0.1`, `8080` | Where it listens |
-| `DATA` | `data` | The folder for its data. Reports are kept for good, at about 0.6 MB a day on a full plateau |
+| `DATA` | `data` | The folder for its data. Reports are kept for good, at 0.6 to 5 MB a day on a full plateau |
 
 ## A first game
 Ana builds a turbine, and Bo builds one southeast of it, where the usual wind puts it in her wake.
@@ -75,7 +75,7 @@ speed in m/s.
 | `POST /logout`, `DELETE /me` | Deleting the account needs `{password}` ten minutes after logging in |
 | `GET /plateau` | Public. The day, when it ends, its forecast, the standings and the open plots |
 | `GET /map.svg?from=NW&speed=8` | Public. A picture of the wakes, by default in the forecast's wind |
-| `POST /plots`, `DELETE /plots/:plot` | Claim `{plot}`, or give up an empty one |
+| `POST /plots`, `DELETE /plots/:plot` | Claim `{plot}`, or give up an empty one. Withdraw your offers before giving up your last |
 | `GET /turbines`, `GET /turbines/:number` | Public. Where they stand, and their tables |
 | `POST /turbines`, `DELETE /turbines/:number` | Build at `{x, y}`, or take one down |
 | `PUT /turbines/:number/settings` | Replace the table, as in `{"settings":{"NW":{"yaw":20},"W":{"power":80}}}` |
@@ -118,7 +118,9 @@ store, and that sign-in finds the right member.
 - Nobody changes someone else's plots or turbines, and a turbine never moves.
 - A deal starts only when one party offers it and the other accepts it unchanged. It can't be
   altered, and it ends just when its last day is played, its turbine goes or a party leaves.
-- Nobody's running deals and open offers grow past 100.
+- Nobody's running deals and the open offers that they've made grow past 100 together.
+- An offer is only made if its payer has land, and nobody gives up their last plot while an offer
+  that they made is open.
 - A balance starts at 0, and only changes by the cost of a turbine that its owner builds, or by the
   `net_cents` of their report as that's saved. Only deleting the account gets rid of it.
 - Days are played one at a time, and everyone with a turbine or a running deal gets a report. A
@@ -136,18 +138,21 @@ or its payer already pays for that promise.
 - *Only tested:* that the handlers pass on those answers and nothing more, and that no other route,
   id or page depends on other people's deals. The server is run with and without a secret deal, and
   an outsider has to be sent the same. A day is played with and without them too.
-- *Not hidden:* balances are public, so they show what deals have paid. Timing isn't checked.
+- *Not hidden:* balances are public, so a neighbor can work out to the cent what an owner gained or
+  lost by deals each day. Timing isn't checked.
 
 **Only checked on every change,** which is refused if it breaks one:
 - A turbine stands on its owner's land.
 - Nobody pays for the same promise twice at once.
 
 **Only tested:**
-- The wake model's numbers, the compass, the weather, looking up a table's row, and the other rules
-  for land and building.
-- That other valid requests are accepted, that a day is played when it ends, and that a report is
-  sent as it was saved.
+- The wake model's numbers, a rotor's output at each speed, the compass, the weather, looking up a
+  table's row, the map, and the other rules for land and building.
+- That other valid requests are accepted, and that an offer, a site or a table is saved as it was
+  sent.
+- That a day is played when it ends, and that a report is sent as it was saved.
 - That a crash or a power cut neither loses nor repeats a day or a deal's payment.
 - A full plateau of 48 owners, 432 turbines and 2,400 deals, where a day takes about 60 ms to play.
+- Taking down a turbine that has 14,300 offers, which is as many as the land allows.
 
 NOTES.md has the open questions and the finer rules.
