@@ -50,6 +50,7 @@ pub proof fn slower_air_never_gives_more(wanted: Setting, wind: Wind, slow: Spee
   require slow <= fast
   claim output_wh(wanted, wind, slow) <= output_wh(wanted, wind, fast)
 
+  // Output goes with the cube of the speed, which is reached here one factor at a time.
   prove slow.units * slow.units <= fast.units * fast.units
   prove slow.units * slow.units * slow.units <= fast.units * fast.units * fast.units
 }
