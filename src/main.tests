@@ -635,3 +635,44 @@ test "an outsider can't count an owner's deals by running into their limit" with
 fn nth_offer(by: TestClient, turbine: Int, n: Int) -> Reply {
   offer(by, turbine, yaw: n % 60 - 30, from: if n < 60 { "NW" } else { "SE" })
 }
+
+const code_a = "cierzo-0000-0000-aaaa"
+const code_b = "cierzo-0000-0000-bbbb"
+
+fn with_invitations(scenario: fn()) {
+  scenarios.run(main, settings: ["INVITATIONS={code_a},{code_b}"], scenario)
+}
+
+fn join(name: Str, invitation: Str? = none, password: Str = "a long password") -> Reply {
+  var body = json.object().put("name", name).put("password", password)
+  if invitation is some(code) { body = body.put("invitation", code) }
+  anonymous().post("/join", body.finish())
+}
+
+fn joined(name: Str, invitation: Str? = none) -> TestClient {
+  reply = join(name, invitation)
+  expect reply.status() == 200
+  as_user(name).with_login(reply)
+}
+
+fn can_log_in(name: Str) -> Bool {
+  body = json.object().put("name", name).put("password", "a long password")
+  status = anonymous().post("/login", body.finish()).status()
+  expect status is 200 | 401
+  status == 200
+}
+
+test "a spare account can't join a game by invitation" with scenarios {
+  with_invitations(() => {
+    expect claim_plot(joined("ana", code_a), "F7").status() == 201
+    refused = join("spare")
+    expect refused.status() == 403 and refused.text_at("error") == "needs_invitation"
+    for code in [code_a, "CIERZO-0000-0000-BBBB", "cierzo-0000-0000-cccc"] {
+      reply = join("spare", code)
+      expect reply.status() == 403 and reply.body == refused.body
+    }
+
+    expect not can_log_in("spare")
+    expect join("bo", code_b).status() == 200
+  })
+}
