@@ -4,7 +4,9 @@ import tasks
 import time
 import server/access_test { Customer }
 import server/request_search
-import server/scenarios { Reply, TestClient, anonymous, as_user, day, kill, start, wait }
+import server/scenarios {
+  Reply, TestClient, anonymous, as_user, day, kill, power_loss, start, wait,
+}
 import server/two_worlds
 
 fn with_server(scenario: fn()) { scenarios.run(main, scenario) }
@@ -674,5 +676,50 @@ test "a spare account can't join a game by invitation" with scenarios {
 
     expect not can_log_in("spare")
     expect join("bo", code_b).status() == 200
+  })
+}
+
+type Player = ana | bo | cy
+
+table Invitation | code: Str {
+  a              | code_a
+  b              | code_b
+}
+
+type Action = join(Player, Invitation?) | leave(Player) | restart(listed: List<Invitation>)
+type Actions = List<Action> where it.size <= 16
+
+test "each listed code admits one account, whatever came before" (actions: Actions) with scenarios {
+  set_time_limit(120s)
+  with_invitations(() => {
+    var listed: List<Invitation> = [:a, :b]
+    var used = List<Invitation>(), players = Map<Text, TestClient>()
+    for action in actions {
+      match action {
+        :join(player, sent) => {
+          reply = join(player.name, sent?.code)
+          is_invited = sent is some(code) and listed.has(code) and not used.has(code)
+          if not listed.is_empty() and not is_invited {
+            expect reply.status() == 403 and reply.text_at("error") == "needs_invitation"
+          } else if players.has(player.name) {
+            expect refusal(reply) == (409, "taken")
+          } else {
+            expect reply.status() == 200
+            players[player.name] = as_user(player.name).with_login(reply)
+            if is_invited and sent is some(code) { used.push(code) }
+          }
+        }
+        :leave(player) => if players.swap_remove(player.name) is some(client) {
+          expect client.delete("/me").status() == 204
+        }
+        :restart(codes) => {
+          listed = codes
+          power_loss()
+          start(["INVITATIONS={codes.map(it => it.code).join(",")}"])
+        }
+      }
+    }
+
+    for player in Player.all { expect can_log_in(player.name) == players.has(player.name) }
   })
 }
