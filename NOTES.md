@@ -12,11 +12,6 @@
   the cent what an owner gained or lost by deals that day. Should balances be hidden or rounded?
 - **Should an open offer use up one of an owner's 100 deals?** Here it does. Otherwise accepting it
   could be refused because of its maker's other deals, which would give those away.
-- **Who may join?** Here anyone who can reach the service may. Nothing stops one person from opening
-  several accounts, to hold more land or to pay themselves, and an idle owner keeps their land. A
-  spare account can pay its maker €24,000 a day for each turbine, many times its sales, and then be
-  deleted with its debt. Each account that ever held a plot also makes the map and trials a little
-  slower, until it's deleted. Should joining need an invitation?
 - **Should a name be free as soon as its account is deleted?** Here it is. So for a moment two owners
   can share it, and a day that's played just then lists them as one in others' reports.
 
@@ -30,8 +25,14 @@
 7. Nobody else sees my reports, and only its two parties see a deal. No reply or refusal depends on
    other people's deals, apart from the public balances.
 8. My balance only changes by what I pay to build, and by the `net_cents` of each day's report.
+9. In a game by invitation, nobody joins without a listed code, and a code never admits a second
+   account. No reply, log or error shows a code.
 
 ## Other rules
+- An `INVITATIONS` of nothing but spaces stops the service from starting, and doesn't open the game.
+- A join that lacks a good code gets `needs_invitation` even if its name is taken, and so does one
+  whose `invitation` isn't text. A player whose join's reply was lost should log in instead.
+- Each account that ever held a plot makes the map and trials a little slower, until it's deleted.
 - A balance may be negative, and nothing is refused for lack of money. It stays with an owner who
   gives up all their land, and so do the deals that they pay for.
 - If enough plots are given up, the outer ring closes to new claims again. Its owners keep theirs.

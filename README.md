@@ -12,8 +12,28 @@ and may gain a neighbor a lot, so owners bargain over who turns aside. The riche
 | Setting | Default | |
 |-|-|-|
 | `DAY_LENGTH` | `24h` | How often a day is played, in whole seconds from `1s` to `24h`. By default that's at midnight UTC |
+| `INVITATIONS` | | The codes that let players join. If it's unset or empty, anyone may |
 | `HOST`, `PORT` | `127.0.0.1`, `8080` | Where it listens |
 | `DATA` | `data` | The folder for its data. Reports are kept for good, at 0.6 to 5 MB a day on a full plateau |
+
+## A game by invitation
+An open game can be won by spare accounts, which pay their maker and are deleted with their debt. To
+prevent that, make one code for each player, and list them all with commas between them:
+
+```sh
+for player in 1 2 3; do openssl rand -hex 16; done > ~/codes.txt
+INVITATIONS=$(paste -sd, ~/codes.txt) tmp/main
+```
+
+A player sends theirs to `POST /join` as `invitation`. A missing, unlisted or used code gets 403
+`needs_invitation`. Invitations don't stop two players from colluding.
+- A code is 16 to 64 ASCII letters, digits or hyphens, and case matters. Make them random, since
+  nothing limits guesses. Spaces around a code, empty items and repeats are ignored. With a bad
+  code, or commas and no code, the service doesn't start.
+- Only a join that succeeds uses up its code. It then stays used for good, even if its account is
+  deleted, or it's taken off the list and put back.
+- Restart the service to change the list. Existing accounts play on, whatever it says.
+- In an open game, a code that's sent is ignored, and isn't used up.
 
 ## A first game
 Ana builds a turbine, and Bo builds one southeast of it, where the usual wind puts it in her wake.
@@ -71,7 +91,7 @@ speed in m/s.
 
 | Route | |
 |-|-|
-| `POST /join`, `POST /login` | Public. `{name, password}` |
+| `POST /join`, `POST /login` | Public. `{name, password}`. To join a game by invitation, add `invitation` |
 | `POST /logout`, `DELETE /me` | Deleting the account needs `{password}` ten minutes after logging in |
 | `GET /plateau` | Public. The day, when it ends, its forecast, the standings and the open plots |
 | `GET /map.svg?from=NW&speed=8` | Public. A picture of the wakes, by default in the forecast's wind |

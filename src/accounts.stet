@@ -1,8 +1,11 @@
 // Signing up, logging in and leaving.
+import settings
 import server/account
 import server/http { Anyone, NoLimit, Request, Response, SignedIn }
 import server/members
+import server/saved_state { Draft }
 import server/verbs { Verbs }
+import ./invitations { Admission }
 import ./state { database, State }
 
 pub fn add_routes(edit router: http.Router<Text>) {
@@ -23,7 +26,16 @@ pub fn add_routes(edit router: http.Router<Text>) {
 
 // server/members limits these two itself.
 fn join(_: Anyone<NoLimit>, request: Request) -> Response {
-  members.sign_up_by_name(request, database)
+  login = members.login_in(request, "name")
+  admission = settings.Given<Admission>.get()
+  invitation = invitations.sent_with(request)
+
+  // Check this first too, so that someone uninvited can't have a password hashed or try out names.
+  _ = admission.check(database.state(), invitation)
+  members.sign_up_and_log_in(request, login, database, (Draft { state, .. }, member) => {
+    admission.admit(edit state, invitation)
+    member.to_member().to_response()
+  })
 }
 
 fn log_in(_: Anyone<NoLimit>, request: Request) -> Response {

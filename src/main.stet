@@ -15,6 +15,7 @@ import ./access
 import ./accounts
 import ./calendar { Calendar }
 import ./deals
+import ./invitations { Admission }
 import ./map
 import ./plateau
 import ./plots
@@ -29,6 +30,14 @@ claim never uses private_rows.read_as except [access.read_report, state.State.ru
 
 // Every report that's saved comes from playing a day.
 claim never uses private_rows.Private.new except [calendar.report_day]
+
+// The only sign-up is the one that asks for an invitation.
+claim never uses members.sign_up_and_log_in except [accounts.join]
+claim never uses members.sign_up
+claim never uses members.sign_up_by_name
+claim never uses members.sign_up_as_guest
+claim never uses members.sign_up_with_identity
+claim never uses members.add_account
 
 fn add_routes(edit router: http.Router<Text>) {
   accounts.add_routes(edit router)
@@ -47,13 +56,14 @@ fn sign_in(request: http.SignInRequest) -> auth.SignIn<Text> {
   members.identify_caller(request, database.members())
 }
 
-// HOSTS lists the names that the server answers to, DATA is the folder for its data, and
-// DAY_LENGTH is how often a day is played.
+// HOSTS lists the names that the server answers to, DATA is the folder for its data, DAY_LENGTH is
+// how often a day is played, and INVITATIONS lists the codes that let players join.
 fn main() {
   system.private_file_modes()  // so that this machine's other users can't read what it saves
   host = settings.host("HOST") else "127.0.0.1"
   port = settings.port("PORT") else 8080
   days = Calendar.from_settings()
+  admission = Admission.from_settings()
 
   http_config = http.Config {
     max_body: 65_536,
@@ -62,7 +72,9 @@ fn main() {
 
   // Check the settings first, since opening the data may upgrade it, and that can't be undone.
   http_config.validate(host)
-  with saved_state.Store = saved_state_disk.open(database), settings.Given = settings.give(days) {
+  with saved_state.Store = saved_state_disk.open(database),
+      settings.Given = settings.give(days),
+      settings.Given = settings.give(admission) {
     // Up to four cores serve requests. They share what's provided above, and each has its own
     // copy of anything that's created inside this call.
     cores.each(config.core_count(port), _ => {

@@ -723,3 +723,34 @@ test "each listed code admits one account, whatever came before" (actions: Actio
     for player in Player.all { expect can_log_in(player.name) == players.has(player.name) }
   })
 }
+
+test "the server starts with short, long, padded or repeated codes" with scenarios {
+  (shortest, longest) = ("azAZ09-azAZ09-az", "x".repeat(64))
+  (list, code) =
+    each((shortest, shortest), (longest[..], longest[..]), (" {code_a} , {code_a},", code_a))
+  scenarios.run(main, settings: ["INVITATIONS={list}"], () => {
+    expect join("ana", code).status() == 200
+    expect refusal(join("bo", code)) == (403, "needs_invitation")
+    expect refusal(join("bo", "")) == (403, "needs_invitation")
+  })
+}
+
+test "the server won't start with a bad code or an empty list, and shows no code" with scenarios {
+  list = each(
+    "cierzo-0000-000",
+    "cierzo-{"0".repeat(58)}",
+    "cierzo_0000-0000-aaaa",
+    "cierzo-0000-0000-ññññ",
+    "{code_a} {code_b}",
+    "{code_a},cierzo",
+    ",",
+    " ",
+  )
+  scenarios.run(main, autostart: false, settings: ["INVITATIONS={list}"], () => {
+    since = scenarios.checkpoint()
+    start([])
+    expect since.exit_codes() == [2] and since.was_logged("INVITATIONS")
+    expect not since.was_logged("cierzo") and since.output() == ""
+    expect scenarios.main_host().edit_disk(disk => disk.files.is_empty())
+  })
+}

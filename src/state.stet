@@ -4,6 +4,7 @@ import server/saved_state { Tx }
 import server/store
 import ./day { Layout }
 import ./deal { Deal, Promise }
+import ./invitations { CodeHash }
 import ./land { Plot }
 import ./report { Report }
 import ./turbine { Turbine, TurbineNumber }
@@ -79,6 +80,7 @@ pub type State {
   pub forecast: Wind = Wind { from: :nw, speed: 8 },
   // By owner and day.
   pub reports: store.Table<(Text, Int), Private<Report>, store.OnDisk> = store.Table(),
+  pub used_invitations: store.Table<CodeHash, ()> = store.Table(),
 }
 
 pub State is store.Tables
@@ -229,6 +231,7 @@ pub fn State.remove_member(edit self, edit tx: Tx, _member_id: Str) -> Bool {
     day: _,
     forecast: _,
     reports: _,
+    used_invitations: _,
   } = self
 
   @remove_turbines_of(tx.user_id)
@@ -262,7 +265,22 @@ pub State is saved_state.Stored {
   // saved.
   fn rules(before: State, after: State, edit tx: Tx) {
     // A new table won't compile until it's listed here.
-    State { owners, plots, turbines, turbines_built, deals, day, forecast: _, reports } = after
+    State {
+      owners,
+      plots,
+      turbines,
+      turbines_built,
+      deals,
+      day,
+      forecast: _,
+      reports,
+      used_invitations,
+    } = after
+
+    codes_stay_used =
+      used_invitations.all_changes(before.used_invitations, (_, _, now) => now is not none)
+    kept_codes_stay_used = tx.keeps_rule("a used invitation stays used", codes_stay_used)
+    proved require kept_codes_stay_used
 
     own_plots = plots.all_old_rows(before.plots, owner => owner == tx.user_id)
       and plots.all_new_values(before.plots, owner => owner, owner => owner == tx.user_id)

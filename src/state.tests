@@ -47,6 +47,17 @@ fn is_allowed_from(before: State, user_id: Str, make_edit: fn(edit State)) -> Bo
   tx.broken_rule is none
 }
 
+test "a used invitation stays used" {
+  var before = example_state()
+  before.used_invitations.put([1; 32], ())
+  expect is_allowed_from(before, "cy", state => state.used_invitations.put([2; 32], ()))
+  expect not is_allowed_from(
+    before,
+    each("ann", ""),
+    state => state.used_invitations.remove([1; 32]),
+  )
+}
+
 test "a member can only claim a free plot, or give up their own" {
   expect is_allowed("bo", state => state.plots.put(free_plot, "bo"))
   expect is_allowed("ann", state => state.plots.remove(empty_plot))
