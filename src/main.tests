@@ -838,3 +838,19 @@ test "no reply, log or file has a code" with scenarios {
     expect since.was_logged("/join") and scenarios.count_writes_containing("bonifacio") > 0
   })
 }
+
+fn standings() -> Text { anonymous().get("/plateau").json_at("standings") }
+
+test "a name is taken until its departed owner is off the plateau" with scenarios {
+  with_server(() => {
+    ana = joined("ana")
+    expect claim_plot(ana, "F7").status() == 201 and build(ana, 4_600, 5_000).status() == 201
+    expect ana.delete("/me").status() == 204 and standings().contains("F7")
+    early = join("ana")
+    expect early.status() == 409 and early.text_at("error") == "taken"
+
+    expect scenarios.becomes_true(10s, () => standings() == "[]")
+    expect claim_plot(joined("ana"), "G6").status() == 201
+    expect standings() == `[{"owner":"ana","balance_cents":0,"plots":["G6"]}]`
+  })
+}
