@@ -22,6 +22,14 @@ pub const building_cost_cents = 300_000
 // A member becomes an owner with their first plot. The balance is their score, and may be negative.
 pub data Owner { name: Text, balance_cents: Int = 0 }
 
+pub data OwnerIndexes { name: store.Index<Text> }
+
+// `name` isn't a unique index, or data in which an older version let two owners share one wouldn't
+// open. A rule keeps them apart instead.
+pub OwnerIndexes is store.Indexes<Text, Owner> {
+  fn add_keys(edit self, _id: Text, owner: Owner) { @name.add(owner.name) }
+}
+
 pub data PlotIndexes { owner: store.Index<Text> }
 
 pub PlotIndexes is store.Indexes<Plot, Text> {
@@ -71,7 +79,7 @@ pub DealIndexes is store.Indexes<Text, Deal> {
 
 // Throughout, an owner is identified by their member id.
 pub type State {
-  pub owners: store.Table<Text, Owner> = store.Table(),
+  pub owners: store.Table<Text, Owner, store.InMemory, OwnerIndexes> = store.Table(),
   pub plots: store.Table<Plot, Text, store.InMemory, PlotIndexes> = store.Table(),  // Their owners.
   pub turbines: store.Table<TurbineNumber, Turbine, store.InMemory, TurbineIndexes> = store.Table(),
   pub turbines_built: Int = 0,
@@ -384,6 +392,16 @@ pub State is saved_state.Stored {
 
     kept_owners_stay = tx.keeps_rule("an owner stays until their account is deleted", owners_stay)
     proved require kept_owners_stay
+
+    // Reports assign blame by name.
+    names_differ = owners.all_new_values(
+      before.owners,
+      owner => owner.name,
+      name => { owners.count_by(it => it.name, name) == 1 },
+    )
+
+    kept_names_differ = tx.keeps_rule("no two owners have the same name", names_differ)
+    proved require kept_names_differ
 
     // A day can't be played while a turbine or a deal names an owner who is gone.
     nothing_left = owners.all_changes(before.owners, (id, _, now) => {

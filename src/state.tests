@@ -295,6 +295,11 @@ test "an owner stays until their account is deleted" {
   expect not is_allowed_with_account((state, id) => state.owners.remove(id))
 }
 
+test "no two owners have the same name" {
+  expect is_allowed("cy", state => state.owners.put("cy", Owner { name: "anna" }))
+  expect not is_allowed("cy", state => state.owners.put("cy", Owner { name: "ann" }))
+}
+
 test "only a day's play changes someone else's balance" {
   in_debt = Owner { name: "ann", balance_cents: -1 }
   expect not is_allowed(each("bo", ""), state => state.owners.put("ann", in_debt))
