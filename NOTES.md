@@ -12,8 +12,6 @@
   the cent what an owner gained or lost by deals that day. Should balances be hidden or rounded?
 - **Should an open offer use up one of an owner's 100 deals?** Here it does. Otherwise accepting it
   could be refused because of its maker's other deals, which would give those away.
-- **Should a name be free as soon as its account is deleted?** Here it is. So for a moment two owners
-  can share it, and a day that's played just then lists them as one in others' reports.
 
 ## What must always hold
 1. My turbine is never slowed by one that stands downwind of it, or level with it.
@@ -27,6 +25,7 @@
 8. My balance only changes by what I pay to build, and by the `net_cents` of each day's report.
 9. In a game by invitation, nobody joins without a listed code, and a code never admits a second
    account. No reply, log or error shows a code.
+10. No two owners have the same name at once.
 
 ## Other rules
 - An `INVITATIONS` of nothing but spaces stops the service from starting, and doesn't open the game.
@@ -42,6 +41,8 @@
 - An owner gets a report for each day on which they have a turbine or a running deal.
 - A report keeps the names that owners had that day, even if they've since left.
 - Deleting an account removes its plots, turbines, deals, balance and reports within moments.
+  Until its owner is off the plateau, joining under their name, in any case, gets 409 `taken`. So
+  does claiming a first plot, for someone whom an older version let join under it.
 - An offer lasts until it's accepted, declined or withdrawn, or its turbine is taken down. A deal
   or an offer that has ended gets 404, and the reports are its only record.
 - An offer's payer has to own a plot when it's made. Its maker can't give up their last plot while

@@ -1,4 +1,5 @@
 // Signing up, logging in and leaving.
+import error
 import settings
 import server/account
 import server/http { Anyone, NoLimit, Request, Response, SignedIn }
@@ -32,8 +33,12 @@ fn join(_: Anyone<NoLimit>, request: Request) -> Response {
 
   // Check this first too, so that someone uninvited can't have a password hashed or try out names.
   _ = admission.check(database.state(), invitation)
-  members.sign_up_and_log_in(request, login, database, (Draft { state, .. }, member) => {
+  members.sign_up_and_log_in(request, login, database, (Draft { state, tx }, member) => {
     admission.admit(edit state, invitation)
+    if state.is_name_taken(tx, member.name) {
+      fail error.conflict("That name's owner is still leaving the plateau.", code: "taken")
+    }
+
     member.to_member().to_response()
   })
 }

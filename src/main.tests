@@ -841,16 +841,82 @@ test "no reply, log or file has a code" with scenarios {
 
 fn standings() -> Text { anonymous().get("/plateau").json_at("standings") }
 
+// Deletes the account of F7's owner. The disk fills while that's being synced, so their removal
+// from the plateau has to wait for its next try.
+fn start_leaving(owner: TestClient) {
+  scenarios.set_disk_fault(:slow(1s))
+  (reply, _) = tasks.all(
+    () => owner.delete("/me"),
+    () => {
+      wait(500ms)
+      scenarios.set_disk_fault(:full)
+    },
+  )
+
+  expect reply.status() == 204
+  wait(5s)
+  scenarios.set_disk_fault(:ok)
+  expect standings().contains("F7")
+}
+
 test "a name is taken until its departed owner is off the plateau" with scenarios {
   with_server(() => {
     ana = joined("ana")
     expect claim_plot(ana, "F7").status() == 201 and build(ana, 4_600, 5_000).status() == 201
-    expect ana.delete("/me").status() == 204 and standings().contains("F7")
+    start_leaving(ana)
     early = join("ana")
     expect early.status() == 409 and early.text_at("error") == "taken"
 
-    expect scenarios.becomes_true(10s, () => standings() == "[]")
+    wait(1m)
+    expect standings() == "[]"
     expect claim_plot(joined("ana"), "G6").status() == 201
     expect standings() == `[{"owner":"ana","balance_cents":0,"plots":["G6"]}]`
+  })
+}
+
+test "a departed owner holds each spelling of their name, as their account did" with scenarios {
+  (name, spelling) = each(
+    ("ana", "ANA"),
+    ("Íñigo", "i\u{301}Ñigo"),
+    ("Νίκος", "ΝΊΚΟΣ"),
+    ("ana@example.com", "Ana@example.com"),
+    ("علی\u{200C}رضا", "علیرضا"),
+    ("लक्\u{200D}ष्मी", "लक्ष्मी"),
+  )
+  with_invitations(() => {
+    owner = as_user("owner").with_login(join(name, code_a))
+    expect claim_plot(owner, "F7").status() == 201
+    expect refusal(join(spelling, code_b)) == (409, "taken")
+    start_leaving(owner)
+    expect refusal(join(spelling, code_b)) == (409, "taken")
+    wait(1m)
+    expect join(spelling, code_b).status() == 200
+  })
+}
+
+// The long s has the same `name_key` as an s.
+test "owners may have names that only look alike" with scenarios {
+  with_server(() => {
+    for (name, plot) in [("sara", "F6"), ("s\u{430}ra", "F7"), ("\u{17F}ara", "G6")] {
+      expect claim_plot(joined(name), plot).status() == 201
+    }
+  })
+}
+
+test "a newcomer who joins as an owner leaves never shares their name" with scenarios {
+  with_server(() => {
+    ana = joined("ana")
+    _ = claim_plot(ana, "F7")
+    simulate(only: [], () => {
+      _ = tasks.all(
+        () => ana.delete("/me").status(),
+        () => {
+          var reply = join("ana")
+          while reply.status() == 409 { reply = join("ana") }
+          expect claim_plot(as_user("ana").with_login(reply), "G6").status() == 201
+          expect standings() == `[{"owner":"ana","balance_cents":0,"plots":["G6"]}]`
+        },
+      )
+    })
   })
 }

@@ -33,6 +33,12 @@ fn claim_plot(caller: SignedIn<Text>, request: Request, wanted: PlotClaim) -> Re
 
     if not state.owners.has(tx.user_id) {
       member = tx.members.get(tx.user_id) else panic("the caller is a member")
+
+      // An older version may have let them join before their name's last owner was removed.
+      if state.is_name_taken(tx, member.name) {
+        fail error.conflict("Your name's last owner is still leaving the plateau.", code: "taken")
+      }
+
       state.owners.insert(tx.user_id, Owner { name: member.name })
     }
 

@@ -1,4 +1,5 @@
 // The stored data, and the rules that every change to it follows.
+import unicode
 import server/private_rows { Private }
 import server/saved_state { Tx }
 import server/store
@@ -22,12 +23,21 @@ pub const building_cost_cents = 300_000
 // A member becomes an owner with their first plot. The balance is their score, and may be negative.
 pub data Owner { name: Text, balance_cents: Int = 0 }
 
-pub data OwnerIndexes { name: store.Index<Text> }
+pub data OwnerIndexes { name: store.Index<Text>, name_key: store.Index<Text> }
 
 // `name` isn't a unique index, or data in which an older version let two owners share one wouldn't
 // open. A rule keeps them apart instead.
 pub OwnerIndexes is store.Indexes<Text, Owner> {
-  fn add_keys(edit self, _id: Text, owner: Owner) { @name.add(owner.name) }
+  fn add_keys(edit self, _id: Text, owner: Owner) {
+    @name.add(owner.name)
+    @name_key.add(name_key(owner.name))
+  }
+}
+
+// Every spelling of one account's name has the same key. They may differ in case, in how an accent
+// is typed, and in invisible joiners.
+fn name_key(name: Str) -> Text {
+  unicode.name_key(name.replace("\u{200C}", "").replace("\u{200D}", ""))
 }
 
 pub data PlotIndexes { owner: store.Index<Text> }
@@ -103,6 +113,16 @@ pub fn State.offer_count(self, maker: Str) -> Int { @deals.count_by(it => it.off
 
 pub fn State.owner(self, id: Str) -> Owner {
   @owners.get(id) else panic("an owner is only removed along with all that they own")
+}
+
+// Whether an owner's name stands in a newcomer's way. The library compares the spellings of those
+// who still have accounts, and tells a few apart that have the same key.
+pub fn State.is_name_taken(self, tx: Tx, name: Str) -> Bool {
+  @owners.count_by(it => it.name, name) > 0
+    or @owners
+      .all_with_key(it => it.name_key, name_key(name))
+      .keys()
+      .any(id => tx.members.get(id) is none)
 }
 
 // A member who isn't an owner yet has nothing.
