@@ -54,5 +54,7 @@
 - An owner's running deals and the open offers that they've made come to at most 100. So an offer can
   be accepted however many deals its maker has, and only the caller's own count is ever a reason to
   refuse. Offers that were saved over that limit by an older version can still be accepted.
+- If an older version saved two owners with one name, no day is played until the departed one is
+  removed. That can make the first day after an upgrade up to a minute late.
 - If the server is down at the end of several days, it plays just one when it's back, and no day's
   number is skipped.

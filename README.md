@@ -123,8 +123,7 @@ store, and that sign-in finds the right member.
   than was lost in those hours. It blames an owner for exactly what it blames on their turbines.
 - The blame adds up exactly to the loss: for a turbine's hour, for its day, and for an owner's day.
   Each hour's shares are within a watt-hour of their exact proportions.
-- What you're told that you cost a neighbor is what they're told that they lost to you, as long as
-  no two owners have the same name.
+- What you're told that you cost a neighbor is what they're told that they lost to you.
 - *Only tested:* that within those bounds, a report's speeds and shares are the wake model's.
 
 **Payments,** proved in the same way:

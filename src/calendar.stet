@@ -1,4 +1,5 @@
 // Plays each day when it ends, with the turbines as they stand at that moment.
+import error
 import random
 import settings
 import server/http
@@ -38,6 +39,12 @@ pub fn add_routes(edit router: http.Router<Text>) {
 
 // The weather is drawn only now, so there's no way to learn it in advance.
 fn play_day(edit state: State, edit tx: Tx) {
+  claim before day.play(_, _, layout, _) { layout.has_unique_names() }
+
+  // An older version may have saved a departed owner beside their namesake. They're about to be
+  // removed, and this job is tried again.
+  if state.layout().has_shared_name() { fail error.conflict("two owners still share a name") }
+
   var rng = random.new(Random.below(Int.max_value()))
   hours = weather.draw_hours(edit rng, state.forecast)
   report_day(edit state, hours)

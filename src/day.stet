@@ -32,6 +32,22 @@ pub fn Layout.name_of(self, owner: Str) -> Text {
   @names.get(owner) else panic("each owner has a name")
 }
 
+pub fn Layout.has_shared_name(self) -> Bool {
+  claim result == not @has_unique_names()
+
+  var seen = Set<Text>()
+  for _, name in @names {
+    invariant every id, each in @names { _rest.has(id) or seen.has(each) }
+    invariant every a, a_name in @names {
+      every b, b_name in @names { _rest.has(a) or _rest.has(b) or a == b or a_name != b_name }
+    }
+
+    if not seen.add(name) { return true }
+  }
+
+  false
+}
+
 // Returns a report for each owner who has a turbine or a running deal, by their id.
 pub fn play(
   day: Int,

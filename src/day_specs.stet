@@ -84,7 +84,7 @@ spec fn Layout.numbers_of(self, owner: Str) -> [TurbineNumber] {
   @turbines.keys().filter(number => @owns(owner, number))
 }
 
-spec fn Layout.has_unique_names(self) -> Bool {
+pub spec fn Layout.has_unique_names(self) -> Bool {
   every a, a_name in @names {
     every b, b_name in @names { a == b or a_name != b_name }
   }
