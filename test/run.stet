@@ -1,12 +1,14 @@
 // Runs the built server on a full plateau: 48 owners, 432 turbines with full tables, and as many
 // deals as they may have. It kills the server, has it play some days, and checks that they add up.
-// Then everyone leaves, and one turbine gets as many offers as the land allows.
+// Then everyone leaves, and new owners, who need invitations, give one turbine as many offers as
+// the land allows.
 //
 // It runs in an empty folder, with the program's path in PROGRAM, a free port in PORT, and its
 // address in URL.
 import exec
 import json { Json }
 import settings
+import system
 import tasks
 import unix
 import web
@@ -14,9 +16,10 @@ import web
 const owner_count = 48
 const plot_count = 144
 const deals_paid_by_each = 50
+const invitation_count = 7_700  // About as many as Linux lets one setting hold.
 const compass = "N NNE NE ENE E ESE SE SSE S SSW SW WSW W WNW NW NNW"
 
-data Login is Json { name: Text, password: Text }
+data Login is Json { name: Text, password: Text, invitation: Text? }
 data Joined is Json { token: Text }
 data Standing is Json { owner: Text }
 data Plateau is Json { day: Int, standings: List<Standing>, open_plots: List<Text> }
@@ -40,12 +43,15 @@ data Summary is Json {
 data Report is Json { summary: Summary }
 
 // Starts the server, and waits until it says that it's ready.
-fn start(day_length: Setting) -> exec.Child {
+fn start(day_length: Setting, invitations: Setting) -> exec.Child {
   program = settings.program("PROGRAM") else panic("PROGRAM isn't set")
   options = exec.Start {
     output: :pipe,
     error: :discard,
-    settings: [exec.EnvVar { name: "DAY_LENGTH", value: day_length }],
+    settings: [
+      exec.EnvVar { name: "DAY_LENGTH", value: day_length },
+      exec.EnvVar { name: "INVITATIONS", value: invitations },
+    ],
     overrides: exec.any_environment(),
   }
 
@@ -54,9 +60,11 @@ fn start(day_length: Setting) -> exec.Child {
   server
 }
 
-fn sign_up(url: Url, name: Str) -> web.Client {
+fn nth_code(n: Int) -> Text { "valdecierzo-{n.zero_pad(4)}" }
+
+fn sign_up(url: Url, name: Str, invitation: Text? = none) -> web.Client {
   var api = web.Client { site: web.site(url) }
-  login = Login { name, password: "a long password" }
+  login = Login { name, password: "a long password", invitation }
   api.auth = web.bearer_from_secret(api.post_json<Joined>("/join", json.encode(login)).token, url)
   api
 }
@@ -145,10 +153,10 @@ fn leave(url: Url, owners: [web.Client]) {
 
 // Every other plot's owner makes 100 offers for the next turbine, which can still be taken down.
 fn bury_a_turbine_in_offers(url: Url) {
-  (payee, turbine) = (sign_up(url, "payee"), owner_count * 9 + 1)
+  (payee, turbine) = (sign_up(url, "payee", nth_code(0)), owner_count * 9 + 1)
   develop_a_plot(payee)
   for i in 1..plot_count {
-    payer = sign_up(url, "payer{i}")
+    payer = sign_up(url, "payer{i}", nth_code(invitation_count - i))
     _ = claim_a_plot(payer)
     for cents in 1..=100 { _ = offer(payer, turbine, "NW", cents) }
   }
@@ -159,7 +167,7 @@ fn bury_a_turbine_in_offers(url: Url) {
 
 fn main() {
   url = settings.url("URL") else panic("URL isn't set")
-  var server = start("24h")
+  var server = start("24h", "")
   owners = List.filled_by(owner_count, i => sign_up(url, "owner{i}"))
   for api in owners {
     for _ in 0..3 { develop_a_plot(api) }
@@ -168,7 +176,7 @@ fn main() {
   for i, payee in owners { make_deals(owners[(i + 1) % owner_count], payee, i * 9 + 1) }
 
   _ = exec.stop(server, :kill, 0s)
-  server = start("1s")
+  server = start("1s", system.any_setting(List.filled_by(invitation_count, nth_code).join(",")))
   day = owners[0].get_json<Plateau>("/plateau").day
   deadline = Clock.monotonic() + 60s
   while owners[0].get_json<Plateau>("/plateau").day < day + 2 {
