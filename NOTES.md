@@ -1,17 +1,7 @@
 # Notes
 
 ## Open questions about the spec
-- **Does an owner count as their own neighbor?** An owner's turbines shade each other too. Here that
-  is part of the reported loss, so an owner can appear in their own list of those to blame.
-- **Does a deal force the setting?** Here it doesn't. The turbine's owner keeps control of its table,
-  and a broken promise simply earns nothing.
-- **When does a change take effect?** Here all 24 hours are played at the day's end, with the
-  turbines, tables and deals as they stand then. So a change counts for the whole of the current day.
-- **What may neighbors see?** Here turbines, tables and balances are public, since bargaining needs
-  them. So from the balances, their own report's weather and some trials, a neighbor can work out to
-  the cent what an owner gained or lost by deals that day. Should balances be hidden or rounded?
-- **Should an open offer use up one of an owner's 100 deals?** Here it does. Otherwise accepting it
-  could be refused because of its maker's other deals, which would give those away.
+None.
 
 ## What must always hold
 1. My turbine is never slowed by one that stands downwind of it, or level with it.
@@ -28,6 +18,13 @@
 10. No two owners have the same name at once.
 
 ## Other rules
+- An owner's turbines shade each other too, so an owner can be in their own list of those to blame.
+- A deal doesn't force a setting. The turbine's owner keeps control of its table, and a broken
+  promise simply earns nothing.
+- A change counts for the whole current day, since all 24 hours are played at its end.
+- Turbines, tables and exact balances are public.
+- An idle owner keeps their land.
+- Names that merely look alike, such as "ana" with a Latin and a Cyrillic a, are allowed.
 - An `INVITATIONS` of nothing but spaces stops the service from starting, and doesn't open the game.
 - A join that lacks a good code gets `needs_invitation` even if its name is taken, and so does one
   whose `invitation` isn't text. A player whose join's reply was lost should log in instead.
@@ -41,8 +38,8 @@
 - An owner gets a report for each day on which they have a turbine or a running deal.
 - A report keeps the names that owners had that day, even if they've since left.
 - Deleting an account removes its plots, turbines, deals, balance and reports within moments.
-  Until its owner is off the plateau, joining under their name, in any case, gets 409 `taken`. So
-  does claiming a first plot, for someone whom an older version let join under it.
+  Until Ana is off the plateau, joining as "ana" or "ANA" gets 409 `taken`. So does claiming a first
+  plot, for someone whom an older version let join under her name.
 - An offer lasts until it's accepted, declined or withdrawn, or its turbine is taken down. A deal
   or an offer that has ended gets 404, and the reports are its only record.
 - An offer's payer has to own a plot when it's made. Its maker can't give up their last plot while

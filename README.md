@@ -144,10 +144,18 @@ store, and that sign-in finds the right member.
   `net_cents` of their report as that's saved. Only deleting the account gets rid of it.
 - Days are played one at a time, and everyone with a turbine or a running deal gets a report. A
   saved report never changes, and is only deleted with its account.
+- Nobody becomes an owner under exactly the name of another, and an owner's name never changes.
+- A used invitation stays used.
 
 It's also proved that the reports which are saved are those of a day played on all the stored
 turbines and running deals, and that an offer's recipient isn't refused unless they're at their limit
 or its payer already pays for that promise.
+
+**Invitations,** proved:
+- In a game by invitation, the check on joining passes just the codes that are listed and unused,
+  and uses up the one that it passes and no other. In an open game, it passes all and uses up none.
+- *Only tested:* reading the setting and the code that's sent, that `/join` makes that check as it
+  saves the account, even in a race or a crash, and that no reply, log or saved file has a code.
 
 **Privacy,** proved:
 - A stored report can only be read for the member that it's saved under, or by the rule that
@@ -169,6 +177,7 @@ or its payer already pays for that promise.
   table's row, the map, and the other rules for land and building.
 - That other valid requests are accepted, and that an offer, a site or a table is saved as it was
   sent.
+- That a departed owner's name, in capitals or not, is refused until they're removed, and then free.
 - That a day is played when it ends, and that a report is sent as it was saved.
 - That a crash or a power cut neither loses nor repeats a day or a deal's payment.
 - A full plateau of 48 owners, 432 turbines and 2,400 deals, where a day takes about 60 ms to play.
