@@ -10,12 +10,15 @@ None.
 4. I'm only bound by a deal that I agreed to, and what I pay is what my neighbor gets.
 5. Nobody else can change my plots, my turbines or their settings.
 6. Each day is played and paid once, and its report never changes.
-7. Nobody else sees my reports, and only its two parties see a deal. No reply or refusal depends on
-   other people's deals, apart from the public balances.
+7. Nobody else sees my reports, and only its two parties see a deal. No reply, appraisal or refusal
+   depends on other people's deals, apart from the public balances.
 8. My balance only changes by what I pay to build, and by the `net_cents` of each day's report.
 9. In a game by invitation, nobody joins without a listed code, and a code never admits a second
    account. No reply, log or error shows a code.
 10. No two owners have the same name at once.
+11. An appraisal and a real day agree exactly. With the same weather, turbines, tables and deals, my
+    output, loss, sales and payments are my report's.
+12. An appraisal changes nothing in the game.
 
 ## Other rules
 - An owner's turbines shade each other too, so an owner can be in their own list of those to blame.
@@ -55,3 +58,11 @@ None.
   removed. That can make the first day after an upgrade up to a minute late.
 - If the server is down at the end of several days, it plays just one when it's back, and no day's
   number is skipped.
+- The climate is always the same 8,760 hours. Each direction's and each band's total is within 20
+  hours of the weather's long-run average.
+- On a full plateau, a year's appraisal answers within 5 seconds, and days are played meanwhile. It's
+  of the plateau as it stood when the request came.
+- A turbine that a plan builds has no number, so the plan's changes and deals can't name it.
+- A plan's own claims don't open another ring, and removing a plot's turbines doesn't give it up.
+- A plan may be paid more than once for one promise, since several neighbors could pay for it. Its
+  deals don't count toward the caller's 100, and the caller needs no land to pay for them.
