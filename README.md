@@ -94,6 +94,7 @@ speed in m/s.
 | `POST /join`, `POST /login` | Public. `{name, password}`. To join a game by invitation, add `invitation` |
 | `POST /logout`, `DELETE /me` | Deleting the account needs `{password}` ten minutes after logging in |
 | `GET /plateau` | Public. The day, when it ends, its forecast, the standings and the open plots |
+| `GET /climate` | Public. The `winds` of a typical year, with the `hours` of each direction and 1 m/s band |
 | `GET /map.svg?from=NW&speed=8` | Public. A picture of the wakes, by default in the forecast's wind |
 | `POST /plots`, `DELETE /plots/:plot` | Claim `{plot}`, or give up an empty one. Withdraw your offers before giving up your last |
 | `GET /turbines`, `GET /turbines/:number` | Public. Where they stand, and their tables |

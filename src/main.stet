@@ -14,6 +14,7 @@ import server/saved_state_disk
 import ./access
 import ./accounts
 import ./calendar { Calendar }
+import ./climate
 import ./deals
 import ./invitations { Admission }
 import ./map
@@ -39,9 +40,10 @@ claim never uses members.sign_up_as_guest
 claim never uses members.sign_up_with_identity
 claim never uses members.add_account
 
-fn add_routes(edit router: http.Router<Text>) {
+fn add_routes(edit router: http.Router<Text>, has_climate: Bool) {
   accounts.add_routes(edit router)
   calendar.add_routes(edit router)
+  if has_climate { climate.add_routes(edit router) }
   deals.add_routes(edit router)
   map.add_routes(edit router)
   plateau.add_routes(edit router)
@@ -58,7 +60,10 @@ fn sign_in(request: http.SignInRequest) -> auth.SignIn<Text> {
 
 // HOSTS lists the names that the server answers to, DATA is the folder for its data, DAY_LENGTH is
 // how often a day is played, and INVITATIONS lists the codes that let players join.
-fn main() {
+fn main() { serve(has_climate: true) }
+
+// Only the test of hidden deals leaves the climate out, and main.tests says why.
+fn serve(has_climate: Bool) {
   system.private_file_modes()  // so that this machine's other users can't read what it saves
   host = settings.host("HOST") else "127.0.0.1"
   port = settings.port("PORT") else 8080
@@ -84,7 +89,7 @@ fn main() {
         http_config,
         sign_in,
         http.coded_errors,
-        add_routes,
+        router => add_routes(edit router, has_climate),
         store: database.upkeep(),
       )
     })

@@ -593,11 +593,20 @@ fn third_neighbor() -> TestClient {
   cy
 }
 
+// `two_worlds` runs out of room on a reply with as many values as the climate's, which is a
+// constant.
+fn without_climate(scenario: fn()) {
+  scenarios.run(() => {
+    serve(has_climate: false) catch _ { return 1 }
+    0
+  }, scenario)
+}
+
 // The promise isn't kept, since a payment would show in the balances, which are public.
 test "an outsider can't tell that two owners have an offer or a deal" with scenarios {
   set_time_limit(120s)
   is_accepted = each(false, true)
-  two_worlds.run(with_server, worlds => {
+  two_worlds.run(without_climate, worlds => {
     (ann, bo) = neighbors()
     cy = third_neighbor()
     secret = worlds.secretly(owner: ann, outsiders: [cy, anonymous()], () => {
@@ -918,5 +927,20 @@ test "a newcomer who joins as an owner leaves never shares their name" with scen
         },
       )
     })
+  })
+}
+
+test "anyone may see the climate, which stays the same" with scenarios {
+  with_short_days(() => {
+    year = anonymous().get("/climate")
+    expect year.status() == 200 and year.body.starts_with(`{"winds":[{"from":"N",`)
+    expect year.body.contains(`{"from":"NW","speed":8.45,"hours":244}`)
+    hours = json.parse(year.body).at("winds").items().map(row => row.at("hours").int())
+    expect hours.sum() == 8_760
+
+    wait(2m)
+    kill()
+    start([])
+    expect anonymous().get("/climate").body == year.body
   })
 }

@@ -1,9 +1,25 @@
 // The plateau's weather. The cierzo blows from the northwest on most days, and the bochorno from
 // the southeast on some.
+part weather_odds
+
 import random { Rng }
 import ./wind { Direction, MetersPerSecond, Wind }
 
 pub const hours_per_day = 24
+
+// Most days have a working breeze, where wakes cost the most. One in twelve has a gale. In tenths
+// of a m/s, a gale is its least speed plus one roll, and a breeze is its least plus two.
+const days_per_gale = 12
+const least_gale = 130
+const gale_roll = 111
+const least_breeze = 35
+const breeze_roll = 46
+
+// A random walk around 0, which takes one step each hour.
+data Walk { max_step: Int, limit: Int }
+
+const veering = Walk { max_step: 1, limit: 2 }    // In compass points.
+const surging = Walk { max_step: 10, limit: 30 }  // In tenths of a m/s.
 
 // The percentage of days whose forecast is for each direction.
 table percent_of_days(from: Direction) -> Int {
@@ -23,11 +39,10 @@ pub fn draw_forecast(edit rng: Rng) -> Wind {
   weights = Direction.all.map(from => F64(percent_of_days(from)))
   from = Direction.all[rng.weighted(weights) else panic("the weights are positive")]
 
-  // Most days have a working breeze, where wakes cost the most. One in twelve has a gale.
-  tenths = if rng.below(12) == 0 {
-    130 + rng.below(111)
+  tenths = if rng.below(days_per_gale) == 0 {
+    least_gale + rng.below(gale_roll)
   } else {
-    35 + rng.below(46) + rng.below(46)
+    least_breeze + rng.below(breeze_roll) + rng.below(breeze_roll)
   }
 
   Wind { from, speed: MetersPerSecond.units(tenths * 10) }
@@ -39,10 +54,10 @@ pub fn draw_hours(edit rng: Rng, forecast: Wind) -> List<Wind> {
 
   var hours = List<Wind>(), veer = 0, surge_tenths = 0
   for _ in 0..hours_per_day {
-    veer = wander(edit rng, veer, 1, 2)
-    surge_tenths = wander(edit rng, surge_tenths, 10, 30)
+    veer = veering.wander(edit rng, veer)
+    surge_tenths = surging.wander(edit rng, surge_tenths)
     hours.push(Wind {
-      from: Direction.all[(Int(forecast.from) + veer).floor_mod(Direction.all.size)],
+      from: veered(forecast.from, veer),
       speed: forecast.speed + MetersPerSecond.units(surge_tenths * 10),
     })
   }
@@ -50,10 +65,17 @@ pub fn draw_hours(edit rng: Rng, forecast: Wind) -> List<Wind> {
   hours
 }
 
+fn veered(from: Direction, points: Int) -> Direction {
+  Direction.all[(Int(from) + points).floor_mod(Direction.all.size)]
+}
+
 // Takes a random step, which is likelier to be turned back toward 0 the farther the walk has gone.
-fn wander(edit rng: Rng, at: Int, max_step: Int, limit: Int) -> Int {
-  step = rng.below(2 * max_step + 1) - max_step
-  is_turned_back = rng.below(limit) < at.abs()
+fn Walk.wander(self, edit rng: Rng, at: Int) -> Int {
+  step = rng.below(2 * @max_step + 1) - @max_step
+  @next(at, step, rng.below(@limit) < at.abs())
+}
+
+fn Walk.next(self, at: Int, step: Int, is_turned_back: Bool) -> Int {
   next = if is_turned_back { at - at.sign() * step.abs() } else { at + step }
-  next.clamp(-limit, limit)
+  next.clamp(-@limit, @limit)
 }
