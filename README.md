@@ -102,6 +102,7 @@ speed in m/s.
 | `PUT /turbines/:number/settings` | Replace the table, as in `{"settings":{"NW":{"yaw":20},"W":{"power":80}}}` |
 | `PUT /turbines/:number/settings/:from` | Set one direction to `{yaw, power}` |
 | `POST /trials` | Who would gain and lose in one hour of `wind`, with `changes` to anyone's settings |
+| `POST /appraisals` | What a plan would be worth over a year, or over any `winds` |
 | `POST /deals` | Offer to pay on `{terms}`. For your own turbine, add the name of the `payer` |
 | `POST /deals/:id/accept`, `DELETE /deals/:id` | Accept an offer, or decline or withdraw it |
 | `GET /deals`, `GET /deals/:id` | Your offers and running deals |

@@ -20,6 +20,8 @@ pub type SpellHours = Int where 1 <= it <= hours_per_year
 pub data Spell { from: Direction, speed: Speed, hours: SpellHours = 1 }
 pub Spell is Json
 
+pub fn Spell.wind(self) -> Wind { Wind { from: @from, speed: @speed } }
+
 // There's a row for each direction and each band of speeds that has any hours. They go clockwise
 // from north, slowest first.
 pub const typical_year: List<Spell> = share_out_year()

@@ -227,7 +227,7 @@ fn outcomes_by_turbine(weather: [Wind], layout: Layout) -> Map<TurbineNumber, Li
   by_turbine
 }
 
-fn play_hour(wind: Wind, layout: Layout) -> List<Outcome> {
+pub fn play_hour(wind: Wind, layout: Layout) -> List<Outcome> {
   claim every number, _ in layout.turbines {
     result.count(outcome => outcome.number == number) == 1
   }

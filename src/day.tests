@@ -2,15 +2,8 @@ import ./deal { Terms }
 import ./land { Spot }
 import ./report { OwnerShare, TurbineShare }
 import ./rotor { Setting }
-
-const owners: List<Text> = ["ann", "bo", "cy"]
-
-// An owner's name is their id in capitals, so that a test notices if one is used for the other.
-fn layout_of(turbines: [Turbine]) -> Layout {
-  Layout {
-    turbines: Map.of_pairs(List.filled_by(turbines.size, i => (i + 1, turbines[i]))),
-    names: Map.of(owners, id => (id, id.upper_ascii())),
-  }
+import ./samples {
+  GridStep, OwnerIndex, Sample, WholeSpeed, layout_of, owners, sample_layout, sample_weather,
 }
 
 fn report_of(reports: Map<Text, Report>, owner: Str) -> Report {
@@ -47,24 +40,6 @@ test "each hour uses the table's row for its own wind" {
 }
 
 test "an empty plateau has no reports" { expect play(1, [westerly], layout_of([])).is_empty() }
-
-// Generated turbines stand close together, and winds are at working speeds, so wakes are common.
-type OwnerIndex = Int where 0 <= it < 3
-type GridStep = Int where 0 <= it < 5
-type WholeSpeed = Int where 2 <= it <= 26
-data Sample { owner: OwnerIndex, east: GridStep, north: GridStep, setting: Setting }
-
-fn sample_layout(samples: [Sample]) -> Layout {
-  layout_of(samples.map(sample => Turbine {
-    owner: owners[sample.owner],
-    spot: Spot { x: sample.east * 240, y: sample.north * 240 },
-    settings: Map.of(Direction.all, from => (from, sample.setting)),
-  }))
-}
-
-fn sample_weather(hours: [(Direction, WholeSpeed)]) -> List<Wind> {
-  hours.map(((from, speed)) => Wind { from, speed: wind.MetersPerSecond.units(speed * 100) })
-}
 
 fn wh_for(shares: [OwnerShare], owner: Str) -> Int {
   shares.filter(share => share.owner == owner.upper_ascii()).sum(share => share.wh)

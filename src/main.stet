@@ -13,6 +13,7 @@ import server/saved_state
 import server/saved_state_disk
 import ./access
 import ./accounts
+import ./appraisals
 import ./calendar { Calendar }
 import ./climate
 import ./deals
@@ -42,6 +43,7 @@ claim never uses members.add_account
 
 fn add_routes(edit router: http.Router<Text>, has_climate: Bool) {
   accounts.add_routes(edit router)
+  appraisals.add_routes(edit router)
   calendar.add_routes(edit router)
   if has_climate { climate.add_routes(edit router) }
   deals.add_routes(edit router)

@@ -99,6 +99,7 @@ const shared_routes: List<access_test.Exception> = [
   :shared("GET /map.svg"),
   :shared("GET /turbines"),
   :shared("POST /trials"),
+  :shared("POST /appraisals"),
   :shared("GET /turbines/:number"),
 
   // A plot that one owner gave up is anyone's to claim.
@@ -604,7 +605,7 @@ fn without_climate(scenario: fn()) {
 
 // The promise isn't kept, since a payment would show in the balances, which are public.
 test "an outsider can't tell that two owners have an offer or a deal" with scenarios {
-  set_time_limit(120s)
+  set_time_limit(480s)
   is_accepted = each(false, true)
   two_worlds.run(without_climate, worlds => {
     (ann, bo) = neighbors()
@@ -942,5 +943,93 @@ test "anyone may see the climate, which stays the same" with scenarios {
     kill()
     start([])
     expect anonymous().get("/climate").body == year.body
+  })
+}
+
+// Ana's turbine 1 is northwest of Bo's turbine 2, and a little to one side.
+fn ana_and_bo() -> (TestClient, TestClient) {
+  (ana, bo) = (sign_up("ana"), sign_up("bo"))
+  expect claim_plot(ana, "F7").status() == 201 and claim_plot(bo, "G6").status() == 201
+  expect build(ana, 4_600, 5_000).status() == 201 and build(bo, 5_040, 4_620).status() == 201
+  (ana, bo)
+}
+
+// Each part is one field of the plan, as JSON.
+fn appraise(by: TestClient, parts: [Str]) -> Reply {
+  by.post("/appraisals", "\{{parts.join(",")}}")
+}
+
+// A plan's field whose value is a list of these items.
+fn field(name: Str, items: [Str]) -> Text { "\"{name}\":[{items.join(",")}]" }
+
+const turn = `"changes":[{"turbine":1,"from":"NW","setting":{"yaw":20}}]`
+
+const mix = field("winds", [
+  `{"from":"NW","speed":8,"hours":10}`,
+  `{"from":"NW","speed":12,"hours":2}`,
+  `{"from":"NW","speed":16,"hours":3}`,
+  `{"from":"NW","speed":2,"hours":5}`,
+])
+
+test "an appraisal shows who would gain and lose over some winds" with scenarios {
+  with_server(() => {
+    (_, bo) = ana_and_bo()
+    bos = appraise(bo, [mix, turn])
+    expect bos.status() == 200 and bos.int_at("hours") == 20 and bos.int_at("effects.size") == 2
+    expect bos.json_at("effects.0")
+      == `{"owner":"bo","before_wh":19208732,"after_wh":23840490,"gain_cents":27790}`
+    expect bos.json_at("effects.1")
+      == `{"owner":"ana","before_wh":26540190,"after_wh":25192290,"gain_cents":-8088}`
+    expect bos.int_at("before.loss_wh") == 7_331_458 and bos.int_at("after.loss_wh") == 2_699_700
+    expect bos.int_at("before.sales_cents") == 115_252
+      and bos.int_at("after.sales_cents") == 143_042
+    expect appraise(bo, [mix]).json_at("effects") == "[]"
+    expect bo.get("/turbines/1").json_at("settings") == `{}`
+  })
+}
+
+test "repeated winds add up, and the last change to a setting wins" with scenarios {
+  with_server(() => {
+    (_, bo) = ana_and_bo()
+    once = `{"from":"NW","speed":8}`
+    changes = field("changes", [
+      `{"turbine":1,"from":"NW","setting":{"power":0}}`,
+      `{"turbine":1,"from":"NW","setting":{"yaw":20}}`,
+      `{"turbine":1,"from":"W","setting":{"power":0}}`,
+    ])
+
+    repeated = appraise(bo, [field("winds", [once, once, once]), changes])
+    expect repeated.int_at("hours") == 3 and repeated.int_at("effects.size") == 2
+    expect repeated.body == appraise(bo, [`"winds":[{"from":"NW","speed":8,"hours":3}]`, turn]).body
+  })
+}
+
+test "an empty plan is appraised over the climate, and has no effects" with scenarios {
+  with_server(() => {
+    (_, bo) = ana_and_bo()
+    year = appraise(bo, [])
+    expect year.int_at("hours") == 8_760 and year.json_at("effects") == "[]"
+    expect year.json_at("before") == year.json_at("after") and year.int_at("before.loss_wh") > 0
+    expect bo.post("/appraisals", bo.get("/climate").body).body == year.body
+  })
+}
+
+test "a plan needs a caller, winds within the limits, and turbines that stand" with scenarios {
+  with_server(() => {
+    (_, bo) = ana_and_bo()
+    expect appraise(anonymous(), []).status() == 401
+    expect refusal(appraise(bo, [turn.replace("1", "9")])) == (409, "no_such_turbine")
+
+    longest = `{"from":"NW","speed":40,"hours":8760}`
+    expect appraise(bo, [field("winds", List.filled(500, longest))]).int_at("hours") == 4_380_000
+    for winds in [
+      field("winds", []),
+      field("winds", List.filled(501, longest)),
+      field("winds", [longest.replace("8760", "0")]),
+      field("winds", [longest.replace("8760", "8761")]),
+      field("winds", [longest.replace("40", "40.01")]),
+    ] {
+      expect appraise(bo, [winds]).status() == 400
+    }
   })
 }

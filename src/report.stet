@@ -10,11 +10,20 @@ import ./wind { Speed, Wind }
 
 const cents_per_kwh = 6
 
-fn sales_cents(output_wh: Int) -> Int { output_wh * cents_per_kwh / 1_000 }
+pub fn sales_cents(output_wh: Int) -> Int { output_wh * cents_per_kwh / 1_000 }
 
 // `speed` is that of the air that reached the turbine, and `used` is none if it was parked.
 pub data TurbineHour { speed: Speed, used: Setting?, output_wh: HourWh, loss_wh: HourWh }
 pub TurbineHour is Json { writes_null = true }
+
+pub fn TurbineHour.of(outcome: Outcome) -> TurbineHour {
+  TurbineHour {
+    speed: outcome.speed,
+    used: outcome.used,
+    output_wh: outcome.output_wh,
+    loss_wh: outcome.loss_wh,
+  }
+}
 
 pub spec fn TurbineHour.shows(self, outcome: Outcome) -> Bool {
   @speed == outcome.speed
@@ -93,14 +102,7 @@ pub fn TurbineDay.new(
     output_wh: outcomes.sum(each => each.output_wh),
     loss_wh: outcomes.sum(each => each.loss_wh),
     shaded_by: shares.sorted_by(share => (-share.wh, share.turbine)),
-    hours: outcomes.map(each => {
-      TurbineHour {
-        speed: each.speed,
-        used: each.used,
-        output_wh: each.output_wh,
-        loss_wh: each.loss_wh,
-      }
-    }),
+    hours: outcomes.map(TurbineHour.of),
   }
 }
 

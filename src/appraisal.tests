@@ -1,0 +1,86 @@
+import ./land { Spot }
+import ./report { Report }
+import ./samples { Sample, layout_of, owners, sample_layout }
+import ./turbine { Turbine }
+import ./wind { Direction, Wind }
+
+type FewHours = Int where 1 <= it <= 4
+type Hundredths = Int where 200 <= it <= 2_600
+
+fn sample_winds(rows: [(Direction, Hundredths, FewHours)]) -> List<Spell> {
+  rows.map(((from, speed, hours)) => Spell {
+    from,
+    speed: wind.MetersPerSecond.units(speed),
+    hours,
+  })
+}
+
+// The slow model: a real day that has each of the spells' hours in turn.
+fn real_day(winds: [Spell], layout: Layout) -> Map<Text, Report> {
+  weather = winds.flat_map(spell => {
+    List.filled(spell.hours, Wind { from: spell.from, speed: spell.speed })
+  })
+
+  day.play(1, weather, layout)
+}
+
+fn reported(reports: Map<Text, Report>, owner: Str) -> Earnings {
+  summary = reports.get(owner)?.summary
+    else return Earnings { output_wh: 0, loss_wh: 0, sales_cents: 0, net_cents: 0 }
+  Earnings {
+    output_wh: summary.output_wh,
+    loss_wh: summary.loss_wh,
+    sales_cents: summary.sales_cents,
+    net_cents: summary.net_cents,
+  }
+}
+
+test "each side of an appraisal is what a real day reports" (
+  standing: List<Sample>,
+  planned: List<Sample>,
+  rows: List<(Direction, Hundredths, FewHours)>,
+) {
+  winds = sample_winds(rows)
+  prospect = Prospect { before: sample_layout(standing), after: sample_layout(planned) }
+  (first, second) = (real_day(winds, prospect.before), real_day(winds, prospect.after))
+  for owner in owners {
+    (before, after) = (reported(first, owner), reported(second, owner))
+    appraised = appraise(owner, winds, prospect)
+    expect appraised.before == before and appraised.after == after
+
+    effect = Effect {
+      owner: owner.upper_ascii(),
+      before_wh: before.output_wh,
+      after_wh: after.output_wh,
+      gain_cents: after.sales_cents - before.sales_cents,
+    }
+
+    listed = appraised.effects.filter(each => each.owner == effect.owner)
+    if before.output_wh == after.output_wh {
+      expect listed == []
+    } else {
+      expect listed == [effect]
+    }
+
+    expect appraised.effects.map(each => -each.gain_cents).is_sorted()
+  }
+}
+
+test "owners who gain the same are listed by name, whatever their ids" {
+  in_a_column =
+    List.filled_by(3, i => Turbine { owner: owners[i], spot: Spot { x: 0, y: i * 800 } })
+  names = Map.of_pairs<Text, Text>([("ann", "zoe"), ("bo", "abe"), ("cy", "max")])
+  prospect = Prospect {
+    before: Layout { ..layout_of([]), names },
+    after: Layout { ..layout_of(in_a_column), names },
+  }
+
+  appraised = appraise("ann", [Spell { from: :w, speed: 8 }], prospect)
+  expect appraised.effects.map(effect => effect.owner) == ["abe", "max", "zoe"]
+}
+
+test "a turbine alone makes about 12,870 MWh a year" {
+  alone = layout_of([Turbine { owner: "ann", spot: Spot { x: 400, y: 400 } }])
+  year = appraise("ann", climate.typical_year, Prospect { before: alone, after: alone }).before
+  expect (year.output_wh - 12_870_000_000).abs() <= 128_700_000 and year.loss_wh == 0
+}
