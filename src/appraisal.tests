@@ -1,6 +1,8 @@
+import ./deal { Deal }
 import ./land { Spot }
 import ./report { Report }
-import ./samples { Sample, layout_of, owners, sample_layout }
+import ./rotor { Setting }
+import ./samples { GridStep, Sample, layout_of, owners, sample_layout }
 import ./turbine { Turbine }
 import ./wind { Direction, Wind }
 
@@ -16,21 +18,31 @@ fn sample_winds(rows: [(Direction, Hundredths, FewHours)]) -> List<Spell> {
 }
 
 // The slow model: a real day that has each of the spells' hours in turn.
-fn real_day(winds: [Spell], layout: Layout) -> Map<Text, Report> {
+fn real_day(winds: [Spell], layout: Layout, deals: [Deal] = []) -> Map<Text, Report> {
   weather = winds.flat_map(spell => {
     List.filled(spell.hours, Wind { from: spell.from, speed: spell.speed })
   })
 
-  day.play(1, weather, layout)
+  day.play(1, weather, layout, List.filled_by(deals.size, at => ("{at}", deals[at])))
+}
+
+const nothing = Earnings {
+  output_wh: 0,
+  loss_wh: 0,
+  sales_cents: 0,
+  receive_cents: 0,
+  pay_cents: 0,
+  net_cents: 0,
 }
 
 fn reported(reports: Map<Text, Report>, owner: Str) -> Earnings {
-  summary = reports.get(owner)?.summary
-    else return Earnings { output_wh: 0, loss_wh: 0, sales_cents: 0, net_cents: 0 }
+  summary = reports.get(owner)?.summary else return nothing
   Earnings {
     output_wh: summary.output_wh,
     loss_wh: summary.loss_wh,
     sales_cents: summary.sales_cents,
+    receive_cents: summary.to_receive.sum(payment => payment.cents),
+    pay_cents: summary.to_pay.sum(payment => payment.cents),
     net_cents: summary.net_cents,
   }
 }
@@ -64,6 +76,55 @@ test "each side of an appraisal is what a real day reports" (
 
     expect appraised.effects.map(each => -each.gain_cents).is_sorted()
   }
+}
+
+data SampleDeal { turbine: GridStep, row: GridStep, is_in_table: Bool, cents: deal.HourlyCents }
+
+// Each is for a turbine and a wind that there is, so that many pay. One end of each is Ann, and the
+// other is Bo if the turbine is hers.
+fn anns_deals(sampled: [SampleDeal], winds: [Spell], layout: Layout) -> List<Deal> {
+  sampled.filter_map(sample => {
+    turbine = try layout.turbines.get(sample.turbine + 1)
+    from = winds.get(sample.row)?.from else Direction.w
+    setting = if sample.is_in_table { turbine.setting_for(from) } else { Setting {} }
+    Deal {
+      terms: Terms {
+        turbine: sample.turbine + 1,
+        from,
+        setting,
+        cents_per_hour: sample.cents,
+        days: 1,
+      },
+      payer: if turbine.owner == "ann" { "bo" } else { "ann" },
+      payee: turbine.owner,
+      offered_by_payer: true,
+      first_day: 1,
+    }
+  })
+}
+
+test "running and proposed deals pay what they would on a real day" (
+  standing: List<Sample>,
+  rows: List<(Direction, Hundredths, FewHours)>,
+  agreed: List<SampleDeal>,
+  wanted: List<SampleDeal>,
+) {
+  (winds, layout) = (sample_winds(rows), sample_layout(standing))
+  (running, proposed) = (anns_deals(agreed, winds, layout), anns_deals(wanted, winds, layout))
+  prospect = Prospect {
+    before: layout,
+    after: layout,
+    running: running.map(each => each.terms),
+    proposed: proposed.map(each => each.terms),
+  }
+
+  appraised = appraise("ann", winds, prospect)
+  expect appraised.before == reported(real_day(winds, layout, running), "ann")
+  expect appraised.after == reported(real_day(winds, layout, running + proposed), "ann")
+  expect appraised.deals == proposed.map(only => {
+    report = real_day(winds, layout, [only]).get(only.payer) else panic("a payer gets a report")
+    Due { hours: report.summary.to_pay[0].hours.size, cents: report.summary.to_pay[0].cents }
+  })
 }
 
 test "owners who gain the same are listed by name, whatever their ids" {

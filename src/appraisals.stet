@@ -9,7 +9,7 @@ pub fn add_routes(edit router: http.Router<Text>) { router.read("POST /appraisal
 
 fn appraise_plan(caller: SignedIn<Text>, request: Request, plan: Plan) -> Appraisal {
   member = caller.id
-  prospect = database.read(request, state => plan.prospect(state))
+  prospect = database.read(request, state => plan.prospect(state, member))
 
   // This can take seconds, so it runs on another thread while requests are served and days played.
   request.compute(() => appraisal.appraise(member, plan.winds, prospect))

@@ -19,6 +19,10 @@ pub data Terms {
 
 pub Terms is Json
 
+pub fn Terms.is_same_promise(self, other: Terms) -> Bool {
+  @turbine == other.turbine and @from == other.from and @setting == other.setting
+}
+
 // The payee owns the turbine. `first_day` is none while the deal is only an offer.
 pub data Deal {
   terms: Terms,

@@ -41,11 +41,9 @@ claim never uses members.sign_up_as_guest
 claim never uses members.sign_up_with_identity
 claim never uses members.add_account
 
-fn add_routes(edit router: http.Router<Text>, has_climate: Bool) {
+fn add_routes(edit router: http.Router<Text>, has_appraisals: Bool) {
   accounts.add_routes(edit router)
-  appraisals.add_routes(edit router)
   calendar.add_routes(edit router)
-  if has_climate { climate.add_routes(edit router) }
   deals.add_routes(edit router)
   map.add_routes(edit router)
   plateau.add_routes(edit router)
@@ -53,6 +51,11 @@ fn add_routes(edit router: http.Router<Text>, has_climate: Bool) {
   reports.add_routes(edit router)
   trials.add_routes(edit router)
   turbines.add_routes(edit router)
+  if has_appraisals {
+    appraisals.add_routes(edit router)
+    climate.add_routes(edit router)
+  }
+
   router.health("/healthz", () => true)
 }
 
@@ -62,10 +65,10 @@ fn sign_in(request: http.SignInRequest) -> auth.SignIn<Text> {
 
 // HOSTS lists the names that the server answers to, DATA is the folder for its data, DAY_LENGTH is
 // how often a day is played, and INVITATIONS lists the codes that let players join.
-fn main() { serve(has_climate: true) }
+fn main() { serve(has_appraisals: true) }
 
-// Only the test of hidden deals leaves the climate out, and main.tests says why.
-fn serve(has_climate: Bool) {
+// Only one test leaves appraisals and the climate out, and main.tests says why.
+fn serve(has_appraisals: Bool) {
   system.private_file_modes()  // so that this machine's other users can't read what it saves
   host = settings.host("HOST") else "127.0.0.1"
   port = settings.port("PORT") else 8080
@@ -91,7 +94,7 @@ fn serve(has_climate: Bool) {
         http_config,
         sign_in,
         http.coded_errors,
-        router => add_routes(edit router, has_climate),
+        router => add_routes(edit router, has_appraisals),
         store: database.upkeep(),
       )
     })

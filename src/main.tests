@@ -594,20 +594,21 @@ fn third_neighbor() -> TestClient {
   cy
 }
 
-// `two_worlds` runs out of room on a reply with as many values as the climate's, which is a
-// constant.
-fn without_climate(scenario: fn()) {
+// `two_worlds` tries each value that it has seen in each input, and runs out of room on the
+// climate's values or on a plan's inputs. The climate is a constant, and plans have a test of their
+// own below.
+fn without_appraisals(scenario: fn()) {
   scenarios.run(() => {
-    serve(has_climate: false) catch _ { return 1 }
+    serve(has_appraisals: false) catch _ { return 1 }
     0
   }, scenario)
 }
 
 // The promise isn't kept, since a payment would show in the balances, which are public.
 test "an outsider can't tell that two owners have an offer or a deal" with scenarios {
-  set_time_limit(480s)
+  set_time_limit(120s)
   is_accepted = each(false, true)
-  two_worlds.run(without_climate, worlds => {
+  two_worlds.run(without_appraisals, worlds => {
     (ann, bo) = neighbors()
     cy = third_neighbor()
     secret = worlds.secretly(owner: ann, outsiders: [cy, anonymous()], () => {
@@ -1030,6 +1031,172 @@ test "a plan needs a caller, winds within the limits, and turbines that stand" w
       field("winds", [longest.replace("40", "40.01")]),
     ] {
       expect appraise(bo, [winds]).status() == 400
+    }
+  })
+}
+
+const turn_terms = `{"turbine":1,"from":"NW","setting":{"yaw":20},"cents_per_hour":1400,"days":30}`
+const proposal = field("deals", [turn_terms])
+
+// Bo offers those terms for real, and Ana sets her table to keep them.
+fn offer_to_turn(ana: TestClient, bo: TestClient) -> Reply {
+  expect ana.put("/turbines/1/settings/NW", `{"yaw":20}`).status() == 200
+  bo.post("/deals", "\{\"terms\":{turn_terms}}")
+}
+
+fn both_sides(appraisal: Reply, name: Str) -> (Int, Int) {
+  (appraisal.int_at("before.{name}"), appraisal.int_at("after.{name}"))
+}
+
+test "a proposed deal pays for the hours when the plan keeps its promise" with scenarios {
+  with_server(() => {
+    (ana, bo) = ana_and_bo()
+    (anas, bos) = (appraise(ana, [mix, turn, proposal]), appraise(bo, [mix, turn, proposal]))
+    expect bos.json_at("deals") == `[{"hours":12,"cents":16800}]`
+    expect both_sides(bos, "pay_cents") == (0, 16_800)
+      and both_sides(bos, "receive_cents") == (0, 0)
+    expect both_sides(bos, "net_cents") == (115_252, 126_242)
+    expect both_sides(anas, "net_cents") == (159_241, 167_953)
+    expect appraise(bo, [mix, proposal]).json_at("deals") == `[{"hours":0,"cents":0}]`
+    expect bo.get("/deals").int_at("deals.size") == 0
+  })
+}
+
+test "over a year, turning aside costs Ana a third of what it gains Bo" with scenarios {
+  with_server(() => {
+    (_, bo) = ana_and_bo()
+    year = appraise(bo, [turn, proposal])
+    for (path, about) in [
+      ("deals.0.hours", 1_410),
+      ("effects.0.gain_cents", 3_140_000),
+      ("effects.1.gain_cents", -1_055_000),
+    ] {
+      expect (year.int_at(path) - about).abs() <= about.abs() / 20
+    }
+  })
+}
+
+test "a running deal counts on both sides of an appraisal, and an offer on neither" with scenarios {
+  with_server(() => {
+    (ana, bo) = ana_and_bo()
+    offered = offer_to_turn(ana, bo)
+    expect both_sides(appraise(ana, [mix]), "receive_cents") == (0, 0)
+    expect both_sides(appraise(bo, [mix, proposal]), "pay_cents") == (0, 16_800)
+
+    _ = accept(ana, offered)
+    expect both_sides(appraise(ana, [mix]), "receive_cents") == (16_800, 16_800)
+    expect both_sides(appraise(bo, [mix]), "pay_cents") == (16_800, 16_800)
+    expect both_sides(appraise(ana, [mix, turn.replace("20", "0")]), "receive_cents") == (16_800, 0)
+  })
+}
+
+test "a plan may be paid twice for one promise, but can't pay twice" with scenarios {
+  with_server(() => {
+    (ana, bo) = ana_and_bo()
+    twice = field("deals", [turn_terms, turn_terms.replace("1400", "5").replace("30", "1")])
+    expect refusal(appraise(bo, [mix, twice])) == (409, "already_paid_for")
+
+    _ = accept(ana, offer_to_turn(ana, bo))
+    expect refusal(appraise(bo, [mix, proposal.replace("1400", "5")])) == (409, "already_paid_for")
+    expect appraise(ana, [mix, twice]).int_at("after.receive_cents") == 2 * 16_800 + 12 * 5
+
+    _ = third_neighbor()
+    for (was, now) in [(`:1,`, `:3,`), ("NW", "W"), ("20", "21"), ("20", `20,"power":99`)] {
+      expect appraise(bo, [mix, proposal.replace(was, now)]).status() == 200
+    }
+  })
+}
+
+test "a plan may propose 100 deals, for turbines that stand" with scenarios {
+  with_server(() => {
+    (ana, _) = ana_and_bo()
+    most = appraise(ana, [mix, field("deals", List.filled(100, turn_terms))])
+    expect most.int_at("deals.size") == 100
+    expect appraise(ana, [mix, field("deals", List.filled(101, turn_terms))]).status() == 400
+    expect refusal(appraise(ana, [proposal.replace(`:1,`, `:9,`)])) == (409, "no_such_turbine")
+  })
+}
+
+test "an outsider's appraisal is the same whether or not others have that deal" with scenarios {
+  with_server(() => {
+    (ana, bo) = ana_and_bo()
+    (offered, cy) = (offer_to_turn(ana, bo), sign_up("cy"))
+    first = appraise(cy, [mix, proposal])
+    expect first.status() == 200 and both_sides(first, "pay_cents") == (0, 16_800)
+    expect accept(ana, offered).status() == 200
+    expect appraise(cy, [mix, proposal]).body == first.body
+  })
+}
+
+// A deal for one of the three neighbors' turbines, or for one that isn't there.
+type SomeTurbine = Int where 1 <= it <= 4
+data SomeTerms { turbine: SomeTurbine, is_northwest: Bool, is_turned: Bool }
+type FewTerms = List<SomeTerms> where it.size <= 4
+
+fn SomeTerms.from(self) -> Str {
+  if @is_northwest { "NW" } else { "SE" }
+}
+
+fn SomeTerms.offer(self, by: TestClient) -> Reply {
+  offer(by, @turbine, yaw: if @is_turned { 20 } else { 0 }, from: @from())
+}
+
+fn SomeTerms.json(self) -> Text {
+  turn_terms
+    .replace("20", if @is_turned { "20" } else { "0" })
+    .replace("NW", @from())
+    .replace(`:1,`, ":{@turbine},")
+}
+
+// `turbines` are these two owners'. Each offers to pay for the terms that name the other's, who
+// accepts unless it's a repeat.
+fn bargain(first: TestClient, second: TestClient, wanted: [SomeTerms], turbines: (Int, Int)) {
+  for terms in wanted {
+    if terms.turbine == turbines.0 { _ = accept(first, terms.offer(second)) }
+    if terms.turbine == turbines.1 { _ = accept(second, terms.offer(first)) }
+  }
+}
+
+test "other people's deals make no difference to any appraisal or refusal" (
+  own: FewTerms,
+  hidden: FewTerms,
+  proposed: FewTerms,
+) with scenarios {
+  with_server(() => {
+    (ana, bo) = ana_and_bo()
+    cy = third_neighbor()
+    bargain(ana, cy, own, (1, 3))
+    winds = field("winds", [`{"from":"NW","speed":8}`, `{"from":"SE","speed":9}`])
+    plans = [proposed, hidden, own].map(wanted => {
+      items = wanted.map(SomeTerms.json)
+      field("deals", items)
+    })
+
+    seen = plans.map(deals => appraise(cy, [winds, turn, deals]).body)
+
+    _ = offer(bo, 1)
+    bargain(ana, bo, hidden, (1, 2))
+    expect plans.map(deals => appraise(cy, [winds, turn, deals]).body) == seen
+  })
+}
+
+test "an appraisal of a day's weather agrees with that day's report" with scenarios {
+  with_short_days(() => {
+    (ana, bo) = ana_and_bo()
+    _ = accept(ana, offer_to_turn(ana, bo))
+    wait(1m)
+    expect bo.get("/reports/1").int_at("summary.to_pay.0.cents") > 0
+    for (owner, payments) in [(ana, "to_receive"), (bo, "to_pay")] {
+      report = owner.get("/reports/1")
+      appraised = appraise(owner, ["\"winds\":{report.json_at("weather")}"])
+      expect appraised.json_at("before") == appraised.json_at("after")
+      for name in ["output_wh", "loss_wh", "sales_cents", "net_cents"] {
+        expect appraised.int_at("before.{name}") == report.int_at("summary.{name}")
+      }
+
+      cents = report.int_at("summary.{payments}.0.cents")
+      expect (appraised.int_at("before.receive_cents"), appraised.int_at("before.pay_cents"))
+        == if payments == "to_pay" { (0, cents) } else { (cents, 0) }
     }
   })
 }

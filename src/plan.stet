@@ -3,20 +3,28 @@ import error
 import json { Json }
 import ./appraisal { Prospect }
 import ./climate { Spell }
+import ./day { Layout }
+import ./deal { Terms }
 import ./rotor { Setting }
 import ./state { State }
 import ./turbine { TurbineNumber }
 import ./wind { Direction }
 
 pub type Winds = List<Spell> where 1 <= it.size <= 500
+pub type Proposals = List<Terms> where it.size <= 100
 
 pub data Change { turbine: TurbineNumber, from: Direction, setting: Setting }
 
-pub data Plan { winds: Winds = climate.typical_year, changes: List<Change> = [] }
+pub data Plan {
+  winds: Winds = climate.typical_year,
+  changes: List<Change> = [],
+  deals: Proposals = [],
+}
+
 pub Plan is Json
 
-// Fails if the plan can't be carried out.
-pub fn Plan.prospect(self, state: State) -> Prospect {
+// Fails if this member's plan can't be carried out.
+pub fn Plan.prospect(self, state: State, member: Str) -> Prospect {
   before = state.layout()
   var after = before
   for change in @changes {
@@ -24,7 +32,21 @@ pub fn Plan.prospect(self, state: State) -> Prospect {
     turbine.settings[change.from] = change.setting
   }
 
-  Prospect { before, after }
+  running = state.running_terms_of(member)
+  check_proposals(@deals, running, after, member)
+  Prospect { before, after, running, proposed: @deals }
+}
+
+// Several neighbors may pay for one promise, so the member may be paid twice but never pay twice.
+fn check_proposals(proposed: [Terms], running: [Terms], layout: Layout, member: Str) {
+  for at, terms in proposed {
+    turbine = layout.turbines.get(terms.turbine) else fail no_such_turbine()
+    is_repeat = running.any(other => other.is_same_promise(terms))
+      or proposed[..at].any(other => other.is_same_promise(terms))
+    if is_repeat and turbine.owner != member {
+      fail error.conflict("You'd pay twice for that promise.", code: "already_paid_for")
+    }
+  }
 }
 
 fn no_such_turbine() -> error.Error {

@@ -4,7 +4,7 @@ import server/private_rows { Private }
 import server/saved_state { Tx }
 import server/store
 import ./day { Layout }
-import ./deal { Deal, Promise }
+import ./deal { Deal, Promise, Terms }
 import ./invitations { CodeHash }
 import ./land { Plot }
 import ./report { Report }
@@ -230,6 +230,12 @@ pub fn State.running_deals(self) -> List<(Text, Deal)> {
   running.retain(((_, deal)) => not deal.is_offer())
   running.sort_by(((_, deal)) => deal.last_day() else panic("a running deal has a last day"))
   running
+}
+
+// The terms of each running deal that this member pays or is paid for.
+pub fn State.running_terms_of(self, member: Str) -> List<Terms> {
+  own = @deals.all_with_key(it => it.party, member).values()
+  own.filter(deal => not deal.is_offer()).map(deal => deal.terms)
 }
 
 pub fn State.layout(self) -> Layout {
