@@ -47,11 +47,14 @@ pub Appraisal is Json
 pub fn appraise(member: Str, winds: [Spell], prospect: Prospect) -> Appraisal {
   before = play(winds, prospect.before)
   after = play(winds, prospect.after)
+
+  // A deal ends with its turbine.
+  still_running = prospect.running.filter(terms => after.has(terms.turbine))
   Appraisal {
     hours: winds.sum(spell => spell.hours),
     effects: effects(before, after, prospect.after.names),
     before: earnings(before, member, prospect.running),
-    after: earnings(after, member, prospect.running + prospect.proposed),
+    after: earnings(after, member, still_running + prospect.proposed),
     deals: prospect.proposed.map(terms => promised(after, terms).due(terms)),
   }
 }

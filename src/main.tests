@@ -1200,3 +1200,36 @@ test "an appraisal of a day's weather agrees with that day's report" with scenar
     }
   })
 }
+
+test "removing a turbine in a plan ends its output, its wake and its deals" with scenarios {
+  with_server(() => {
+    (ana, bo) = ana_and_bo()
+    _ = accept(ana, offer_to_turn(ana, bo))
+    anas = appraise(ana, [mix, `"remove":[1]`])
+    expect anas.int_at("before.receive_cents") == 16_800
+    expect anas.json_at("after")
+      == `{"output_wh":0,"loss_wh":0,"sales_cents":0,"receive_cents":0,"pay_cents":0,"net_cents":0}`
+    expect anas.text_at("effects.0.owner") == "bo"
+      and anas.int_at("effects.0.after_wh") == 26_540_190
+    expect anas.text_at("effects.1.owner") == "ana" and anas.int_at("effects.1.after_wh") == 0
+
+    // A payer still owes without a turbine.
+    expect appraise(bo, [mix, `"remove":[2]`]).int_at("after.net_cents") == -16_800
+    expect ana.get("/turbines/1").status() == 200 and ana.get("/deals").int_at("deals.size") == 1
+  })
+}
+
+test "a plan can only remove the caller's turbines, and can't name them afterward" with scenarios {
+  with_server(() => {
+    (_, bo) = ana_and_bo()
+    expect refusal(appraise(bo, [`"remove":[1]`])) == (403, "not_your_turbine")
+    for plan in [
+      `"remove":[9]`,
+      `"remove":[2,2]`,
+      `"remove":[2],"changes":[{"turbine":2,"from":"NW","setting":{}}]`,
+      `"remove":[2],"deals":[{"turbine":2,"from":"NW","setting":{},"cents_per_hour":1,"days":1}]`,
+    ] {
+      expect refusal(appraise(bo, [plan])) == (409, "no_such_turbine")
+    }
+  })
+}

@@ -1,6 +1,7 @@
 // A plan that's sent to be appraised, and the plateau as it would be with it.
 import error
 import json { Json }
+import ./access
 import ./appraisal { Prospect }
 import ./climate { Spell }
 import ./day { Layout }
@@ -17,6 +18,7 @@ pub data Change { turbine: TurbineNumber, from: Direction, setting: Setting }
 
 pub data Plan {
   winds: Winds = climate.typical_year,
+  remove: List<TurbineNumber> = [],
   changes: List<Change> = [],
   deals: Proposals = [],
 }
@@ -27,6 +29,11 @@ pub Plan is Json
 pub fn Plan.prospect(self, state: State, member: Str) -> Prospect {
   before = state.layout()
   var after = before
+  for number in @remove {
+    if after.turbines.swap_remove(number) is none { fail no_such_turbine() }
+    _ = access.own_turbine(state, member, number)
+  }
+
   for change in @changes {
     edit turbine = after.turbines.get(change.turbine) else fail no_such_turbine()
     turbine.settings[change.from] = change.setting
