@@ -13,6 +13,7 @@ pub data Prospect {
   after: Layout,
   running: List<Terms> = [],
   proposed: List<Terms> = [],
+  building_cents: Int = 0,
 }
 
 // `gain_cents` is the change in that owner's sales.
@@ -40,6 +41,7 @@ pub data Appraisal {
   before: Earnings,
   after: Earnings,
   deals: List<Due>,
+  building_cents: Int,
 }
 
 pub Appraisal is Json
@@ -56,6 +58,7 @@ pub fn appraise(member: Str, winds: [Spell], prospect: Prospect) -> Appraisal {
     before: earnings(before, member, prospect.running),
     after: earnings(after, member, still_running + prospect.proposed),
     deals: prospect.proposed.map(terms => promised(after, terms).due(terms)),
+    building_cents: prospect.building_cents,
   }
 }
 

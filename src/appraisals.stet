@@ -1,4 +1,5 @@
 // The route for asking what a plan would be worth over many hours, before committing to it.
+import error
 import server/http { Request, SignedIn }
 import server/verbs { Verbs }
 import ./appraisal { Appraisal }
@@ -8,9 +9,11 @@ import ./state { database }
 pub fn add_routes(edit router: http.Router<Text>) { router.read("POST /appraisals", appraise_plan) }
 
 fn appraise_plan(caller: SignedIn<Text>, request: Request, plan: Plan) -> Appraisal {
-  member = caller.id
-  prospect = database.read(request, state => plan.prospect(state, member))
+  // A caller who has never had land isn't an owner yet, so the name comes from their account.
+  member = database.members().get(caller.id)
+    else fail error.new(401, "sign in to do this", code: "bad_key")
+  prospect = database.read(request, state => plan.prospect(state, caller.id, member.name))
 
   // This can take seconds, so it runs on another thread while requests are served and days played.
-  request.compute(() => appraisal.appraise(member, plan.winds, prospect))
+  request.compute(() => appraisal.appraise(member.id, plan.winds, prospect))
 }

@@ -6,19 +6,24 @@ import ./appraisal { Prospect }
 import ./climate { Spell }
 import ./day { Layout }
 import ./deal { Terms }
+import ./land { Meters, Plot, Spot }
+import ./plots
 import ./rotor { Setting }
-import ./state { State }
-import ./turbine { TurbineNumber }
+import ./state { State, building_cost_cents }
+import ./turbine { Turbine, TurbineNumber }
+import ./turbines
 import ./wind { Direction }
 
 pub type Winds = List<Spell> where 1 <= it.size <= 500
 pub type Proposals = List<Terms> where it.size <= 100
 
+pub data Site { x: Meters, y: Meters, settings: Map<Direction, Setting> = Map() }
 pub data Change { turbine: TurbineNumber, from: Direction, setting: Setting }
 
 pub data Plan {
   winds: Winds = climate.typical_year,
   remove: List<TurbineNumber> = [],
+  build: List<Site> = [],
   changes: List<Change> = [],
   deals: Proposals = [],
 }
@@ -26,7 +31,7 @@ pub data Plan {
 pub Plan is Json
 
 // Fails if this member's plan can't be carried out.
-pub fn Plan.prospect(self, state: State, member: Str) -> Prospect {
+pub fn Plan.prospect(self, state: State, member: Str, name: Str) -> Prospect {
   before = state.layout()
   var after = before
   for number in @remove {
@@ -41,7 +46,38 @@ pub fn Plan.prospect(self, state: State, member: Str) -> Prospect {
 
   running = state.running_terms_of(member)
   check_proposals(@deals, running, after, member)
-  Prospect { before, after, running, proposed: @deals }
+
+  // New turbines have no numbers that a plan could name, so they're only added now.
+  add_turbines(edit after, @build, state, member)
+  after.names[member] = name
+  Prospect {
+    before,
+    after,
+    running,
+    proposed: @deals,
+    building_cents: @build.size * building_cost_cents,
+  }
+}
+
+fn add_turbines(edit layout: Layout, sites: [Site], state: State, member: Str) {
+  var claimed = Set<Plot>()
+  for at, site in sites {
+    spot = Spot { x: site.x, y: site.y }
+    plot = spot.plot()
+    if state.plots.get(plot) != member and not claimed.has(plot) {
+      plots.require_claimable(state, plot, state.plot_count(member) + claimed.size)
+      claimed.add(plot)
+    }
+
+    on_plot =
+      layout.turbines.map((_, turbine) => turbine.spot).filter(other => other.plot() == plot)
+    if spot.site_problem(on_plot) is some(problem) { fail turbines.refusal(problem) }
+    layout.turbines[state.turbines_built + 1 + at] = Turbine {
+      owner: member,
+      spot,
+      settings: site.settings,
+    }
+  }
 }
 
 // Several neighbors may pay for one promise, so the member may be paid twice but never pay twice.

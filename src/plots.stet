@@ -5,7 +5,7 @@ import server/http { Created, Reply, Request, Response, SignedIn }
 import server/verbs { Verbs }
 import ./access
 import ./land { Plot }
-import ./state { Owner, database, max_plots_per_owner }
+import ./state { Owner, State, database, max_plots_per_owner }
 
 pub fn add_routes(edit router: http.Router<Text>) {
   router.write("POST /plots", claim_plot)
@@ -16,21 +16,7 @@ data PlotClaim is Json { plot: Plot }
 
 fn claim_plot(caller: SignedIn<Text>, request: Request, wanted: PlotClaim) -> Response {
   database.write(request, caller, (state, tx) => {
-    if state.plots.has(wanted.plot) {
-      fail error.conflict("That plot already has an owner.", code: "plot_taken")
-    }
-
-    if not wanted.plot.is_open(state.plots.size()) {
-      fail error.conflict(
-        "That plot opens once the land nearer the middle fills.",
-        code: "not_open",
-      )
-    }
-
-    if state.plot_count(tx.user_id) >= max_plots_per_owner {
-      fail error.conflict("You own as many plots as anyone may.", code: "too_many_plots")
-    }
-
+    require_claimable(state, wanted.plot, state.plot_count(tx.user_id))
     if not state.owners.has(tx.user_id) {
       member = tx.members.get(tx.user_id) else panic("the caller is a member")
 
@@ -45,6 +31,21 @@ fn claim_plot(caller: SignedIn<Text>, request: Request, wanted: PlotClaim) -> Re
     state.plots.insert(wanted.plot, tx.user_id)
     Created(wanted).respond()
   })
+}
+
+// Fails unless someone who already has that many plots may claim this one.
+pub fn require_claimable(state: State, plot: Plot, held_count: Int) {
+  if state.plots.has(plot) {
+    fail error.conflict("That plot already has an owner.", code: "plot_taken")
+  }
+
+  if not plot.is_open(state.plots.size()) {
+    fail error.conflict("That plot opens once the land nearer the middle fills.", code: "not_open")
+  }
+
+  if held_count >= max_plots_per_owner {
+    fail error.conflict("You own as many plots as anyone may.", code: "too_many_plots")
+  }
 }
 
 fn give_up_plot(caller: SignedIn<Text>, request: Request, plot: Plot) -> Response {

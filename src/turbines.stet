@@ -69,7 +69,7 @@ fn build_turbine(caller: SignedIn<Text>, request: Request, site: Site) -> Respon
   })
 }
 
-fn refusal(problem: SiteProblem) -> error.Error {
+pub fn refusal(problem: SiteProblem) -> error.Error {
   match problem {
     :too_near_edge => error.conflict("Keep 120 m from the plot's edges.", code: "too_near_edge")
     :too_near_turbine => error.conflict("Keep 240 m from other turbines.", code: "too_near_turbine")
