@@ -31,7 +31,8 @@ None.
 - An `INVITATIONS` of nothing but spaces stops the service from starting, and doesn't open the game.
 - A join that lacks a good code gets `needs_invitation` even if its name is taken, and so does one
   whose `invitation` isn't text. A player whose join's reply was lost should log in instead.
-- Each account that ever held a plot makes the map and trials a little slower, until it's deleted.
+- Each account that ever held a plot makes the map, trials and appraisals a little slower, until
+  it's deleted.
 - A balance may be negative, and nothing is refused for lack of money. It stays with an owner who
   gives up all their land, and so do the deals that they pay for.
 - If enough plots are given up, the outer ring closes to new claims again. Its owners keep theirs.
@@ -62,6 +63,8 @@ None.
   hours of the weather's long-run average.
 - On a full plateau, a year's appraisal answers within 5 seconds, and days are played meanwhile. It's
   of the plateau as it stood when the request came.
+- A plan's body may take 2 MiB, which holds a change to every turbine in every direction. If too
+  many long appraisals are under way, or more than four of one caller's, the next may get 429.
 - A turbine that a plan builds has no number, so the plan's changes and deals can't name it.
 - A plan's own claims don't open another ring, and removing a plot's turbines doesn't give it up.
 - A plan may be paid more than once for one promise, since several neighbors could pay for it. Its

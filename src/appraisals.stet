@@ -6,7 +6,15 @@ import ./appraisal { Appraisal }
 import ./plan { Plan }
 import ./state { database }
 
-pub fn add_routes(edit router: http.Router<Text>) { router.read("POST /appraisals", appraise_plan) }
+// A change to every turbine in every direction takes about 500 KB, or three times that if indented.
+const max_plan_bytes = 2 << 20
+
+pub fn add_routes(edit router: http.Router<Text>) {
+  // A year on a full plateau takes longer than a request's usual share of the CPU.
+  router.with(http.Options { max_body: max_plan_bytes, slow: :finish }, group => {
+    group.read("POST /appraisals", appraise_plan)
+  })
+}
 
 fn appraise_plan(caller: SignedIn<Text>, request: Request, plan: Plan) -> Appraisal {
   // A caller who has never had land isn't an owner yet, so the name comes from their account.
