@@ -19,11 +19,14 @@ pub fn own_turbine(state: State, member: Str, number: TurbineNumber) -> Turbine 
   claim if succeeds { result.owner == member }
 
   turbine = error.found(state.turbines.get(number))
+  require_turbine(turbine, member)
+  turbine
+}
+
+pub fn require_turbine(turbine: Turbine, member: Str) {
   if turbine.owner != member {
     fail error.forbidden("That isn't your turbine.", code: "not_your_turbine")
   }
-
-  turbine
 }
 
 // Returns none if the report is someone else's.

@@ -3,7 +3,7 @@ import error
 import server/http { Request, SignedIn }
 import server/verbs { Verbs }
 import ./appraisal { Appraisal }
-import ./plan { Plan }
+import ./plan { Known, Plan }
 import ./state { database }
 
 // A change to every turbine in every direction takes about 500 KB, or three times that if indented.
@@ -17,10 +17,9 @@ pub fn add_routes(edit router: http.Router<Text>) {
 }
 
 fn appraise_plan(caller: SignedIn<Text>, request: Request, plan: Plan) -> Appraisal {
-  // A caller who has never had land isn't an owner yet, so the name comes from their account.
   member = database.members().get(caller.id)
     else fail error.new(401, "sign in to do this", code: "bad_key")
-  prospect = database.read(request, state => plan.prospect(state, caller.id, member.name))
+  prospect = database.read(request, state => plan.prospect(Known(state, caller.id, member.name)))
 
   // This can take seconds, so it runs on another thread while requests are served and days played.
   request.compute(() => appraisal.appraise(member.id, plan.winds, prospect))

@@ -9,6 +9,7 @@ import server/http { Created, Reply, Request, Response, SignedIn }
 import server/verbs { Verbs }
 import ./access
 import ./deal { Deal, Terms }
+import ./plan { Known }
 import ./reports { Paging }
 import ./state { State, database, max_deals_per_owner }
 

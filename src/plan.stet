@@ -9,7 +9,7 @@ import ./deal { Terms }
 import ./land { Meters, Plot, Spot }
 import ./plots
 import ./rotor { Setting }
-import ./state { State, building_cost_cents }
+import ./state { Plots, State, building_cost_cents }
 import ./turbine { Turbine, TurbineNumber }
 import ./turbines
 import ./wind { Direction }
@@ -30,13 +30,34 @@ pub data Plan {
 
 pub Plan is Json
 
-// Fails if this member's plan can't be carried out.
-pub fn Plan.prospect(self, state: State, member: Str, name: Str) -> Prospect {
-  before = state.layout()
-  var after = before
+// All that a member's plan is judged on. It has nobody else's deals, so it can't give them away.
+pub data Known {
+  member: Text,
+  layout: Layout,
+  plots: Plots,
+  turbines_built: Int,
+  running: List<Terms>,
+}
+
+pub fn Known.new(state: State, member: Str, name: Str) -> Known {
+  // A member who has never had land isn't an owner yet.
+  var layout = state.layout()
+  layout.names[member] = name
+  Known {
+    member,
+    layout,
+    plots: copy state.plots,
+    turbines_built: state.turbines_built,
+    running: state.running_terms_of(member),
+  }
+}
+
+// Fails if the plan can't be carried out.
+pub fn Plan.prospect(self, known: Known) -> Prospect {
+  var after = known.layout
   for number in @remove {
-    if after.turbines.swap_remove(number) is none { fail no_such_turbine() }
-    _ = access.own_turbine(state, member, number)
+    removed = after.turbines.swap_remove(number) else fail no_such_turbine()
+    access.require_turbine(removed, known.member)
   }
 
   for change in @changes {
@@ -44,36 +65,35 @@ pub fn Plan.prospect(self, state: State, member: Str, name: Str) -> Prospect {
     turbine.settings[change.from] = change.setting
   }
 
-  running = state.running_terms_of(member)
-  check_proposals(@deals, running, after, member)
+  check_proposals(@deals, after, known)
 
   // New turbines have no numbers that a plan could name, so they're only added now.
-  add_turbines(edit after, @build, state, member)
-  after.names[member] = name
+  add_turbines(edit after, @build, known)
   Prospect {
-    before,
+    before: known.layout,
     after,
-    running,
+    running: known.running,
     proposed: @deals,
     building_cents: @build.size * building_cost_cents,
   }
 }
 
-fn add_turbines(edit layout: Layout, sites: [Site], state: State, member: Str) {
+fn add_turbines(edit layout: Layout, sites: [Site], known: Known) {
+  owned_count = known.plots.count_by(it => it.owner, known.member)
   var claimed = Set<Plot>()
   for at, site in sites {
     spot = Spot { x: site.x, y: site.y }
     plot = spot.plot()
-    if state.plots.get(plot) != member and not claimed.has(plot) {
-      plots.require_claimable(state, plot, state.plot_count(member) + claimed.size)
+    if known.plots.get(plot) != known.member and not claimed.has(plot) {
+      plots.require_claimable(known.plots, plot, owned_count + claimed.size)
       claimed.add(plot)
     }
 
     on_plot =
       layout.turbines.map((_, turbine) => turbine.spot).filter(other => other.plot() == plot)
     if spot.site_problem(on_plot) is some(problem) { fail turbines.refusal(problem) }
-    layout.turbines[state.turbines_built + 1 + at] = Turbine {
-      owner: member,
+    layout.turbines[known.turbines_built + 1 + at] = Turbine {
+      owner: known.member,
       spot,
       settings: site.settings,
     }
@@ -81,12 +101,12 @@ fn add_turbines(edit layout: Layout, sites: [Site], state: State, member: Str) {
 }
 
 // Several neighbors may pay for one promise, so the member may be paid twice but never pay twice.
-fn check_proposals(proposed: [Terms], running: [Terms], layout: Layout, member: Str) {
+fn check_proposals(proposed: [Terms], layout: Layout, known: Known) {
   for at, terms in proposed {
     turbine = layout.turbines.get(terms.turbine) else fail no_such_turbine()
-    is_repeat = running.any(other => other.is_same_promise(terms))
+    is_repeat = known.running.any(other => other.is_same_promise(terms))
       or proposed[..at].any(other => other.is_same_promise(terms))
-    if is_repeat and turbine.owner != member {
+    if is_repeat and turbine.owner != known.member {
       fail error.conflict("You'd pay twice for that promise.", code: "already_paid_for")
     }
   }

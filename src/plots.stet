@@ -5,7 +5,7 @@ import server/http { Created, Reply, Request, Response, SignedIn }
 import server/verbs { Verbs }
 import ./access
 import ./land { Plot }
-import ./state { Owner, State, database, max_plots_per_owner }
+import ./state { Owner, Plots, database, max_plots_per_owner }
 
 pub fn add_routes(edit router: http.Router<Text>) {
   router.write("POST /plots", claim_plot)
@@ -16,7 +16,7 @@ data PlotClaim is Json { plot: Plot }
 
 fn claim_plot(caller: SignedIn<Text>, request: Request, wanted: PlotClaim) -> Response {
   database.write(request, caller, (state, tx) => {
-    require_claimable(state, wanted.plot, state.plot_count(tx.user_id))
+    require_claimable(state.plots, wanted.plot, state.plot_count(tx.user_id))
     if not state.owners.has(tx.user_id) {
       member = tx.members.get(tx.user_id) else panic("the caller is a member")
 
@@ -34,12 +34,12 @@ fn claim_plot(caller: SignedIn<Text>, request: Request, wanted: PlotClaim) -> Re
 }
 
 // Fails unless someone who already has that many plots may claim this one.
-pub fn require_claimable(state: State, plot: Plot, held_count: Int) {
-  if state.plots.has(plot) {
+pub fn require_claimable(plots: Plots, plot: Plot, held_count: Int) {
+  if plots.has(plot) {
     fail error.conflict("That plot already has an owner.", code: "plot_taken")
   }
 
-  if not plot.is_open(state.plots.size()) {
+  if not plot.is_open(plots.size()) {
     fail error.conflict("That plot opens once the land nearer the middle fills.", code: "not_open")
   }
 

@@ -46,6 +46,9 @@ pub PlotIndexes is store.Indexes<Plot, Text> {
   fn add_keys(edit self, _plot: Plot, owner: Text) { @owner.add(owner) }
 }
 
+// The type of `State.plots`.
+pub type Plots = store.Table<Plot, Text, store.InMemory, PlotIndexes>
+
 pub data TurbineIndexes { plot: store.Index<Plot>, owner: store.Index<Text> }
 
 pub TurbineIndexes is store.Indexes<TurbineNumber, Turbine> {
@@ -232,9 +235,20 @@ pub fn State.running_deals(self) -> List<(Text, Deal)> {
   running
 }
 
+// The ids of the deals and offers that this member is a party to, in order.
+pub fn State.deal_ids_of(self, member: Str) -> List<Text> {
+  claim result.strictly_sorted((a, b) => a < b)
+  claim every id: Text {
+    result.has(id)
+      == (@deals.row(id) is some(deal) and (deal.payer == member or deal.payee == member))
+  }
+
+  @deals.all_with_key(it => it.party, member).keys().sorted()
+}
+
 // The terms of each running deal that this member pays or is paid for.
 pub fn State.running_terms_of(self, member: Str) -> List<Terms> {
-  own = @deals.all_with_key(it => it.party, member).values()
+  own = @deal_ids_of(member).map(id => @deals.get(id) else panic("that deal was just found"))
   own.filter(deal => not deal.is_offer()).map(deal => deal.terms)
 }
 
