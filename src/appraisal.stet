@@ -1,10 +1,13 @@
 // What a plan is worth: some winds are played on the plateau as it stands, and again with the plan.
+part appraisal_agreement, appraisal_specs
+
 import json { Json }
 import ./climate { Spell }
 import ./day { Layout }
-import ./deal { Terms }
-import ./report { TurbineHour, sales_cents }
+import ./deal { Deal, Terms }
+import ./report { Report, TurbineHour, sales_cents }
 import ./turbine { TurbineNumber }
+import ./wind { Wind }
 
 // The plateau without a plan and with it, and one member's deals. They're paid for a deal on their
 // own turbine, and pay for one on anyone else's.
@@ -47,17 +50,33 @@ pub data Appraisal {
 pub Appraisal is Json
 
 pub fn appraise(member: Str, winds: [Spell], prospect: Prospect) -> Appraisal {
-  before = play(winds, prospect.before)
-  after = play(winds, prospect.after)
+  claim result.before.adds_up(member, winds, prospect.before, prospect.running)
+  claim result.after.adds_up(
+    member,
+    winds,
+    prospect.after,
+    prospect.running.filter(terms => prospect.after.turbines.has(terms.turbine))
+      + prospect.proposed,
+  )
+
+  claim are_effects(result.effects, winds, prospect.before, prospect.after)
+  claim result.deals.size == prospect.proposed.size
+  claim every at, terms in prospect.proposed {
+    result.deals[at].hours == hours_kept(winds, prospect.after, terms)
+      and result.deals[at].cents == cents_due(winds, prospect.after, terms)
+  }
+
+  before = Played(winds, prospect.before)
+  after = Played(winds, prospect.after)
 
   // A deal ends with its turbine.
-  still_running = prospect.running.filter(terms => after.has(terms.turbine))
+  still_running = prospect.running.filter(terms => prospect.after.turbines.has(terms.turbine))
   Appraisal {
     hours: winds.sum(spell => spell.hours),
-    effects: effects(before, after, prospect.after.names),
-    before: earnings(before, member, prospect.running),
-    after: earnings(after, member, still_running + prospect.proposed),
-    deals: prospect.proposed.map(terms => promised(after, terms).due(terms)),
+    effects: effects(before, after),
+    before: before.earnings(member, prospect.running),
+    after: after.earnings(member, still_running + prospect.proposed),
+    deals: prospect.proposed.map(terms => after.due(terms)),
     building_cents: prospect.building_cents,
   }
 }
@@ -65,62 +84,98 @@ pub fn appraise(member: Str, winds: [Spell], prospect: Prospect) -> Appraisal {
 // What one turbine did in each hour of a spell.
 data TurbineSpell { spell: Spell, hourly: TurbineHour }
 
-data PlayedTurbine { owner: Text, spells: List<TurbineSpell> = [] }
-
-type Played = Map<TurbineNumber, PlayedTurbine>
+// Some winds, as each turbine of one layout met them.
+type Played { winds: List<Spell>, layout: Layout, spells: Map<TurbineNumber, List<TurbineSpell>> }
+  claim @spells.keys() == @layout.turbines.keys()
+  claim every number, spells in @spells { are_true(spells, @winds, @layout, number) }
 
 // Each spell is played once, just as an hour of a real day is.
-fn play(winds: [Spell], layout: Layout) -> Played {
-  var played = Map.of(layout.turbines.keys(), number => {
-    (number, PlayedTurbine { owner: layout.owner_of(number) })
-  })
+fn Played.new(winds: [Spell], layout: Layout) -> Played {
+  claim result.winds == winds and identical(result.layout, layout)
 
-  for spell in winds {
-    for outcome in day.play_hour(spell.wind(), layout) {
-      edit turbine = played.get(outcome.number) else panic("that turbine was placed")
-      turbine.spells.push(TurbineSpell { spell, hourly: TurbineHour.of(outcome) })
+  var by_turbine = Map.of(layout.turbines.keys(), number => (number, List<TurbineSpell>()))
+  for at, spell in winds {
+    invariant by_turbine.keys() == layout.turbines.keys()
+    invariant every _, spells in by_turbine { spells.size == at }
+    invariant every number, spells in by_turbine { are_true_so_far(spells, winds, layout, number) }
+
+    outcomes = day.play_hour(spell.wind(), layout)
+    for done, outcome in outcomes {
+      invariant by_turbine.keys() == layout.turbines.keys()
+      invariant every number, spells in by_turbine {
+        spells.size == at + outcomes[..done].count(each => each.number == number)
+      }
+
+      invariant every number, spells in by_turbine {
+        are_true_so_far(spells, winds, layout, number)
+      }
+
+      edit spells = by_turbine.get(outcome.number) else panic("that turbine was placed")
+      spells.push(TurbineSpell { spell, hourly: TurbineHour.of(outcome) })
     }
   }
 
-  played
+  Played { winds, layout, spells: by_turbine }
 }
 
-// Adds up an amount over every hour of each of this owner's turbines.
-fn total_wh(played: Played, owner: Str, wh: pure fn(TurbineHour) -> Int) -> Int {
-  var total = 0
-  for _, turbine in played {
-    if turbine.owner == owner {
-      total += turbine.spells.sum(each => each.spell.hours * wh(each.hourly))
-    }
+fn Played.spells_of(self, number: TurbineNumber) -> [TurbineSpell] {
+  claim @layout.turbines.has(number) and are_true(result, @winds, @layout, number)
+
+  @spells.get(number) else panic("that turbine is on the plateau")
+}
+
+// The output and the loss of all this owner's turbines, over all the hours.
+fn Played.energy(self, owner: Str) -> (Int, Int) {
+  claim result.0 == total_output(@winds, @layout, owner)
+  claim result.1 == total_loss(@winds, @layout, owner)
+
+  var output_wh = 0, loss_wh = 0
+  numbers = @layout.turbines.keys().filter(number => @layout.owner_of(number) == owner)
+  for done, number in numbers {
+    invariant output_wh == numbers[..done].sum(each => turbine_output(@winds, @layout, each))
+    invariant loss_wh == numbers[..done].sum(each => turbine_loss(@winds, @layout, each))
+
+    spells = @spells_of(number)
+    output_wh += spells.sum(each => each.spell.hours * each.hourly.output_wh)
+    loss_wh += spells.sum(each => each.spell.hours * each.hourly.loss_wh)
   }
 
-  total
+  (output_wh, loss_wh)
 }
 
-fn effects(before: Played, after: Played, names: Map<Text, Text>) -> List<Effect> {
-  changed = names.filter_map((id, name) => {
-    before_wh = total_wh(before, id, hourly => hourly.output_wh)
-    after_wh = total_wh(after, id, hourly => hourly.output_wh)
-    if after_wh == before_wh { return none }
-    gain_cents = sales_cents(after_wh) - sales_cents(before_wh)
-    Effect { owner: name, before_wh, after_wh, gain_cents }
+// As on a real day, this goes by the setting that was used, and never by the table.
+fn Played.due(self, terms: Terms) -> Due {
+  claim result.hours == hours_kept(@winds, @layout, terms)
+  claim result.cents == cents_due(@winds, @layout, terms)
+
+  hours = @spells_of(terms.turbine).sum(each => {
+    is_kept = each.spell.from == terms.from and each.hourly.used == terms.setting
+    if is_kept { each.spell.hours } else { 0 }
   })
 
-  changed.sorted_by(effect => (-effect.gain_cents, effect.owner[..]))
+  Due { hours, cents: hours * terms.cents_per_hour }
 }
 
-fn earnings(played: Played, member: Str, deals: [Terms]) -> Earnings {
+fn Played.earnings(self, member: Str, deals: [Terms]) -> Earnings {
+  claim result.adds_up(member, @winds, @layout, deals)
+
   var receive_cents = 0, pay_cents = 0
-  for terms in deals {
-    turbine = promised(played, terms)
-    cents = turbine.due(terms).cents
-    if turbine.owner == member { receive_cents += cents } else { pay_cents += cents }
+  for done, terms in deals {
+    invariant receive_cents == total_received(@winds, @layout, member, deals[..done])
+    invariant pay_cents == total_paid(@winds, @layout, member, deals[..done])
+
+    cents = @due(terms).cents
+    if @layout.owner_of(terms.turbine) == member {
+      receive_cents += cents
+    } else {
+      pay_cents += cents
+    }
   }
 
-  output_wh = total_wh(played, member, hourly => hourly.output_wh)
+  (output_wh, loss_wh) = @energy(member)
   Earnings {
     output_wh,
-    loss_wh: total_wh(played, member, hourly => hourly.loss_wh),
+    loss_wh,
     sales_cents: sales_cents(output_wh),
     receive_cents,
     pay_cents,
@@ -128,16 +183,16 @@ fn earnings(played: Played, member: Str, deals: [Terms]) -> Earnings {
   }
 }
 
-fn promised(played: Played, terms: Terms) -> read PlayedTurbine {
-  played.get(terms.turbine) else panic("a deal ends with its turbine")
-}
+fn effects(before: Played, after: Played) -> List<Effect> {
+  proved require before.winds == after.winds
+  claim are_effects(result, after.winds, before.layout, after.layout)
 
-// As on a real day, this goes by the setting that was used, and never by the table.
-fn PlayedTurbine.due(self, terms: Terms) -> Due {
-  hours = @spells.sum(each => {
-    is_kept = each.spell.from == terms.from and each.hourly.used == terms.setting
-    if is_kept { each.spell.hours } else { 0 }
+  changed = after.layout.names.filter_map((id, name) => {
+    (before_wh, after_wh) = (before.energy(id).0, after.energy(id).0)
+    if after_wh == before_wh { return none }
+    gain_cents = sales_cents(after_wh) - sales_cents(before_wh)
+    Effect { owner: name, before_wh, after_wh, gain_cents }
   })
 
-  Due { hours, cents: hours * terms.cents_per_hour }
+  changed.sorted_by(effect => (-effect.gain_cents, effect.owner[..]))
 }

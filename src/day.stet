@@ -1,12 +1,13 @@
 // Plays a day of weather through the whole plateau, and writes each owner's report.
-part day_gathering, day_specs
+part day_gathering, day_specs, day_totals
 
-import ./deal { Deal }
+import ./deal { Deal, Terms }
 import ./flow { Placed }
 import ./hour { Outcome }
 import ./report { Payment, Report, Summary, TurbineDay, TurbineHour, TurbineShare, wh_under }
+import ./rotor
 import ./turbine { Turbine, TurbineNumber }
-import ./wind { Direction, Wind }
+import ./wind { Direction, Speed, Wind }
 
 // All that's on the plateau. `names` has the name for each owner's id.
 pub data Layout { turbines: Map<TurbineNumber, Turbine>, names: Map<Text, Text> }
@@ -234,5 +235,15 @@ pub fn play_hour(wind: Wind, layout: Layout) -> List<Outcome> {
 
   claim every outcome in result { layout.explains(wind, outcome.number, outcome) }
 
-  hour.play(wind, layout.placed(wind.from))
+  outcomes = hour.play(wind, layout.placed(wind.from))
+  prove every outcome in outcomes { outcomes.count(each => each.number == outcome.number) == 1 }
+  prove every outcome in outcomes {
+    outcomes.first_where(each => each.number == outcome.number) == outcome
+  }
+
+  prove every outcome in outcomes { layout.speed_at(wind, outcome.number) == outcome.speed } by {
+    unfold layout.speed_at(wind, outcome.number) 1
+  }
+
+  outcomes
 }

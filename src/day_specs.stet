@@ -10,12 +10,47 @@ spec fn Layout.bears_out(self, weather: [Wind], played: TurbineDay) -> Bool {
     and every share in played.shaded_by { @is_true_share(weather, played, share) }
 }
 
-// The hour follows the table's row for its wind, and the air is only slowed if a turbine is upwind.
-spec fn Layout.is_true_hour(self, wind: Wind, number: TurbineNumber, shown: TurbineHour) -> Bool {
+// The speed that the wake model leaves at this turbine.
+spec fn Layout.speed_at(self, wind: Wind, number: TurbineNumber) -> Speed? {
+  opaque
+  if not (hour.play(wind, @placed(wind.from)) returns _) { return none }
+  hour.play(wind, @placed(wind.from)).first_where(outcome => outcome.number == number)?.speed
+}
+
+// The hour follows the wake model and the table's row for its wind, and the air is only slowed if a
+// turbine is upwind.
+pub spec fn Layout.is_true_hour(
+  self,
+  wind: Wind,
+  number: TurbineNumber,
+  shown: TurbineHour,
+) -> Bool {
   @turbines.get(number) is some(turbine)
+    and @speed_at(wind, number) == shown.speed
     and shown.follows(wind, turbine.setting_for(wind.from))
     and (shown.speed == wind.speed
       or any other, _ in @turbines { @is_upwind(wind.from, other, number) })
+}
+
+// What the wake model says that this turbine makes in an hour of that wind.
+pub spec fn Layout.output_in(self, wind: Wind, number: TurbineNumber) -> Int {
+  turbine = @turbines.get(number) else return 0
+  speed = @speed_at(wind, number) else return 0
+  rotor.output_wh(turbine.setting_for(wind.from), wind, speed)
+}
+
+// How much more it would make alone.
+pub spec fn Layout.loss_in(self, wind: Wind, number: TurbineNumber) -> Int {
+  turbine = @turbines.get(number) else return 0
+  rotor.output_wh(turbine.setting_for(wind.from), wind, wind.speed) - @output_in(wind, number)
+}
+
+// That's the promised wind, and the promised turbine really uses the promised setting in it.
+pub spec fn Layout.keeps_promise(self, wind: Wind, terms: Terms) -> Bool {
+  wind.from == terms.from
+    and @turbines.get(terms.turbine) is some(turbine)
+    and @speed_at(wind, terms.turbine) is some(speed)
+    and rotor.setting_used(turbine.setting_for(wind.from), wind, speed) == terms.setting
 }
 
 // The share names the owner of a turbine that stood upwind, for no more than was lost meanwhile.
@@ -76,11 +111,11 @@ spec fn Layout.settles(
     and any played in turbines { payment.is_earned(weather, played) }
 }
 
-spec fn Layout.owns(self, owner: Str, number: TurbineNumber) -> Bool {
+pub spec fn Layout.owns(self, owner: Str, number: TurbineNumber) -> Bool {
   @turbines.get(number) is some(turbine) and turbine.owner == owner
 }
 
-spec fn Layout.numbers_of(self, owner: Str) -> [TurbineNumber] {
+pub spec fn Layout.numbers_of(self, owner: Str) -> [TurbineNumber] {
   @turbines.keys().filter(number => @owns(owner, number))
 }
 
@@ -97,8 +132,9 @@ spec fn Layout.is_upwind(self, from: Direction, a: TurbineNumber, b: TurbineNumb
     and (first.spot.x - second.spot.x) * from.east + (first.spot.y - second.spot.y) * from.north > 0
 }
 
-spec fn Layout.explains(self, wind: Wind, number: TurbineNumber, outcome: Outcome) -> Bool {
+pub spec fn Layout.explains(self, wind: Wind, number: TurbineNumber, outcome: Outcome) -> Bool {
   @turbines.get(number) is some(turbine)
+    and @speed_at(wind, number) == outcome.speed
     and outcome.follows(wind, turbine.setting_for(wind.from))
     and every blame in outcome.blames { @is_upwind(wind.from, blame.source, number) }
 }
