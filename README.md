@@ -63,6 +63,47 @@ call $BO GET /reports
 
 Open http://127.0.0.1:8080/map.svg in a browser to see the wakes.
 
+## Appraising a plan
+`POST /appraisals` plays a typical year on the plateau as it stands, and again with a plan. It costs
+nothing, changes nothing and needs no land. Here Bo has only just joined, and Ana's turbine stands as
+above.
+
+```sh
+# Two sites on the open plot G6, where he'd sell 718,040 or 741,553 euros' worth a year.
+call $BO POST /appraisals '{"build":[{"x":5040,"y":4620}]}'
+call $BO POST /appraisals '{"build":[{"x":4920,"y":4120}]}'
+
+# What would a deal be worth to him on the first site?
+call $BO POST /appraisals '{"build":[{"x":5040,"y":4620}],
+  "changes":[{"turbine":1,"from":"NW","setting":{"yaw":20}}],
+  "deals":[{"turbine":1,"from":"NW","setting":{"yaw":20},"cents_per_hour":1400,"days":30}]}'
+```
+
+Ana would turn aside for 1,412 hours. Compared with the first reply's `effects`, that gains Bo €31,388
+and costs her €10,535, so any price from €8 to €22 an hour suits them both. At €14 he'd net €729,660,
+which is still less than the second site earns with no deal.
+
+An appraisal takes everyone's tables as they are now, and **neighbors may not keep them.** They may
+change a table, build or leave on any day, and even a deal doesn't force a setting.
+
+Every field of a plan is optional, and the last four apply in this order.
+
+| Field | |
+|-|-|
+| `winds` | 1 to 500 of `{from, speed, hours}`, by default the climate. `hours` is 1 to 8,760, by default 1, so a report's `weather` can be sent as it is |
+| `remove` | The numbers of your turbines to take down. Their deals end |
+| `build` | New turbines as `{x, y, settings}`, on your plots or open ones, under the rules for claiming and building |
+| `changes` | `{turbine, from, setting}` for anyone's standing turbines. The last for a turbine and direction wins |
+| `deals` | Up to 100 `terms`. You're paid for your own turbine, and pay for anyone else's, but not twice for one promise |
+
+| Reply | |
+|-|-|
+| `hours` | The winds' total |
+| `effects` | Each owner whose output would change, and what their sales would gain, greatest first |
+| `before`, `after` | Your `output_wh`, `loss_wh`, `sales_cents`, `receive_cents`, `pay_cents` and `net_cents`. Running deals count on both sides and proposed ones after, for all the hours, whatever their days. Offers don't count |
+| `deals` | The `hours` and `cents` of each proposed deal |
+| `building_cents` | What the new turbines cost, which isn't in `net_cents` |
+
 ## The rules
 - **Land.** The plateau is 12 by 12 plots of 800 m, from A1 in the southwest to L12. `x` is meters
   east of that corner, and `y` is meters north. Each owner may claim three plots. The middle 4 by 4
@@ -102,7 +143,7 @@ speed in m/s.
 | `PUT /turbines/:number/settings` | Replace the table, as in `{"settings":{"NW":{"yaw":20},"W":{"power":80}}}` |
 | `PUT /turbines/:number/settings/:from` | Set one direction to `{yaw, power}` |
 | `POST /trials` | Who would gain and lose in one hour of `wind`, with `changes` to anyone's settings |
-| `POST /appraisals` | What a plan would be worth over a year, or over any `winds` |
+| `POST /appraisals` | What a plan would be worth over a year, or over any `winds`, as above |
 | `POST /deals` | Offer to pay on `{terms}`. For your own turbine, add the name of the `payer` |
 | `POST /deals/:id/accept`, `DELETE /deals/:id` | Accept an offer, or decline or withdraw it |
 | `GET /deals`, `GET /deals/:id` | Your offers and running deals |
@@ -126,7 +167,8 @@ store, and that sign-in finds the right member.
 - The blame adds up exactly to the loss: for a turbine's hour, for its day, and for an owner's day.
   Each hour's shares are within a watt-hour of their exact proportions.
 - What you're told that you cost a neighbor is what they're told that they lost to you.
-- *Only tested:* that within those bounds, a report's speeds and shares are the wake model's.
+- A report's speeds are the wake model's.
+- *Only tested:* that within those bounds, a report's shares are the wake model's.
 
 **Payments,** proved in the same way:
 - A deal has one payment on each of its days, and none on any other, or while it's only an offer.
@@ -134,6 +176,16 @@ store, and that sign-in finds the right member.
   wind and setting, and for no other hour.
 - Both parties' reports have the same payment, and nobody else's has it. `net_cents` is sales plus
   what's received, less what's paid, so deals neither make nor lose money.
+
+**Appraisals,** proved in the same way:
+- With the same weather, turbines and tables, an appraisal's output, loss and sales are those of a
+  real day's report, with the plan or without it. Each deal has the same hours and cents in both.
+- `receive_cents` and `pay_cents` add up the deals that are counted, by who owns the turbine, and
+  `net_cents` is sales plus the first, less the second. A removed turbine's deals aren't counted after.
+- `effects` has just the owners whose output would change, with their totals and their gain in sales.
+- The compiler checks that the route saves nothing.
+- *Only tested:* which of your deals are found to be running, that the plan's removals, sites and
+  changes are carried out as they were sent, its refusals and cost, and the order of `effects`.
 
 **Saved data,** proved for every route and job, and also checked on every change:
 - Nobody changes someone else's plots or turbines, and a turbine never moves.
@@ -164,9 +216,12 @@ or its payer already pays for that promise.
   compares it with their balance.
 - Your list of deals has only your own. Other people's deals make no difference to whether you can
   see, offer, accept or drop one, to the deal that you're shown, or to the refusal that you get.
+- Nor do they make a difference to what an appraisal is told about the game, which is all that its
+  answer and its refusals are worked out from, besides the plan.
 - *Only tested:* that the handlers pass on those answers and nothing more, and that no other route,
   id or page depends on other people's deals. The server is run with and without a secret deal, and
-  an outsider has to be sent the same. A day is played with and without them too.
+  an outsider has to be sent the same. Appraisals have a test of their own for that, and the climate
+  is a constant. A day is played with and without them too.
 - *Not hidden:* balances are public, so a neighbor can work out to the cent what an owner gained or
   lost by deals each day. Timing isn't checked.
 
@@ -183,6 +238,9 @@ or its payer already pays for that promise.
 - That a day is played when it ends, and that a report is sent as it was saved.
 - That a crash or a power cut neither loses nor repeats a day or a deal's payment.
 - A full plateau of 48 owners, 432 turbines and 2,400 deals, where a day takes about 60 ms to play.
+- That the climate is within 20 hours of 500 years of drawn weather, for each direction and band.
+- Appraisals on that plateau, while days are played and paid. By hand, a year takes about a second,
+  and the largest plan 1.5. The script runs a slower development build, and allows a year 15.
 - Taking down a turbine that has 14,300 offers, which is as many as the land allows.
 
 NOTES.md has the open questions and the finer rules.
