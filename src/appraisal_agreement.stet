@@ -68,6 +68,4 @@ pub proof fn payment_agrees(
 
   day.deal_follows(today, weather, layout, deals, id, running)
   spells_add_up(winds, wind => if layout.keeps_promise(wind, running.terms) { 1 } else { 0 })
-  prove weather.count(wind => layout.keeps_promise(wind, running.terms))
-    == hours_kept(winds, layout, running.terms)
 }

@@ -38,6 +38,7 @@ pub fn Layout.has_shared_name(self) -> Bool {
 
   var seen = Set<Text>()
   for _, name in @names {
+    // Each name so far has been seen, and no two of them are the same.
     invariant every id, each in @names { _rest.has(id) or seen.has(each) }
     invariant every a, a_name in @names {
       every b, b_name in @names { _rest.has(a) or _rest.has(b) or a == b or a_name != b_name }
@@ -236,14 +237,11 @@ pub fn play_hour(wind: Wind, layout: Layout) -> List<Outcome> {
   claim every outcome in result { layout.explains(wind, outcome.number, outcome) }
 
   outcomes = hour.play(wind, layout.placed(wind.from))
-  prove every outcome in outcomes { outcomes.count(each => each.number == outcome.number) == 1 }
   prove every outcome in outcomes {
     outcomes.first_where(each => each.number == outcome.number) == outcome
   }
 
-  prove every outcome in outcomes { layout.speed_at(wind, outcome.number) == outcome.speed } by {
-    unfold layout.speed_at(wind, outcome.number) 1
-  }
+  prove every outcome in outcomes { layout.speed_at(wind, outcome.number) == outcome.speed }
 
   outcomes
 }

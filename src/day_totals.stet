@@ -80,10 +80,6 @@ proof fn payment_follows(weather: [Wind], layout: Layout, payment: Payment, play
   claim payment.hours.size == weather.count(wind => layout.keeps_promise(wind, payment.terms))
   claim payment.cents == payment.hours.size * payment.terms.cents_per_hour
 
-  prove every at, wind in weather {
-    payment.hours.has(at) == layout.keeps_promise(wind, payment.terms)
-  }
-
   count_of_places(payment.hours, weather, wind => layout.keeps_promise(wind, payment.terms))
 }
 

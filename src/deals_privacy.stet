@@ -68,8 +68,6 @@ pub fn hidden_deal_changes_no_appraisal(
   state.deals.put(hidden_id, hidden)
   ids_after = state.deal_ids_of(member)
   prove every id: Text { ids_before.has(id) == ids_after.has(id) }
-  prove every id in ids_after { ids_before.has(id) }
-  prove every id in ids_before { ids_after.has(id) }
   proof same_members_sorted(ids_before, ids_after, (a, b) => a < b)
   after = Known(state, member, name)
   proof_only(identical(before, after))
