@@ -67,5 +67,6 @@ None.
   many long appraisals are under way, or more than four of one caller's, the next may get 429.
 - A turbine that a plan builds has no number, so the plan's changes and deals can't name it.
 - A plan's own claims don't open another ring, and removing a plot's turbines doesn't give it up.
+  A plan makes nobody an owner, so it never gets `taken` for the caller's name.
 - A plan may be paid more than once for one promise, since several neighbors could pay for it. Its
   deals don't count toward the caller's 100, and the caller needs no land to pay for them.

@@ -1349,3 +1349,23 @@ test "a plan is refused as it would be for real, or else is worth what it promis
     expect planned.int_at("building_cents") == cents - balance("bo")
   })
 }
+
+test "an appraisal that races a removal and a day sees the plateau before or after" with scenarios {
+  with_short_days(() => {
+    (ana, bo) = ana_and_bo()
+    _ = accept(ana, offer_to_turn(ana, bo))
+    with_her = appraise(bo, [mix]).body
+    wait(time_left_today() - 5ms)
+    (during, removal) = simulate(only: [], () => {
+      tasks.all(() => appraise(bo, [mix]).body, () => ana.delete("/turbines/1").status())
+    })
+
+    without_her = appraise(bo, [mix]).body
+    expect removal == 204 and with_her != without_her
+    expect during == with_her or during == without_her
+
+    wait(10s)
+    expect next_day() == 2
+    expect balance("bo") == bo.get("/reports/1").int_at("summary.net_cents") - 300_000
+  })
+}
