@@ -1,7 +1,9 @@
 # Notes
 
 ## Open questions about the spec
-None.
+- Should a neighbor's `net_gain_cents` count their deals with other people? It doesn't, since that
+  would give those deals away, against rule 7. So if Cy pays Ana to turn aside, and Bo's plan turns
+  her back, the figures that Bo sees leave out what she'd stop getting and Cy would stop paying.
 
 ## What must always hold
 1. My turbine is never slowed by one that stands downwind of it, or level with it.
@@ -19,6 +21,10 @@ None.
 11. An appraisal and a real day agree exactly. With the same weather, turbines, tables and deals, my
     output, loss, sales and payments are my report's.
 12. An appraisal changes nothing in the game.
+13. My own `net_gain_cents` is exactly my `net_cents` after, less my `net_cents` before. If I'm not
+    listed in `effects`, those two are equal.
+14. What a proposed deal for a neighbor's turbine adds to their `net_gain_cents` is exactly what it
+    takes from mine.
 
 ## Other rules
 - An owner's turbines shade each other too, so an owner can be in their own list of those to blame.
@@ -70,3 +76,5 @@ None.
   A plan makes nobody an owner, so it never gets `taken` for the caller's name.
 - A plan may be paid more than once for one promise, since several neighbors could pay for it. Its
   deals don't count toward the caller's 100, and the caller needs no land to pay for them.
+- Someone who has given up their land but still pays the caller is listed in `effects`, with an
+  output of 0, if the plan changes what they pay.
