@@ -1091,6 +1091,15 @@ test "a running deal counts on both sides of an appraisal, and an offer on neith
   })
 }
 
+test "a trial's effects are of sales alone, even while a deal is running" with scenarios {
+  with_server(() => {
+    (ana, bo) = ana_and_bo()
+    expect accept(ana, offer_to_turn(ana, bo)).status() == 200
+    expect try_stopping(bo, 1, "NW").json_at("effects.1")
+      == `{"owner":"ana","before_wh":1019229,"after_wh":0,"gain_cents":-6115}`
+  })
+}
+
 test "a plan may be paid twice for one promise, but can't pay twice" with scenarios {
   with_server(() => {
     (ana, bo) = ana_and_bo()

@@ -3,7 +3,6 @@ import error
 import json { Json }
 import server/http { Request, SignedIn }
 import server/verbs { Verbs }
-import ./appraisal { Effect }
 import ./day { Layout }
 import ./rotor { Setting }
 import ./state { database }
@@ -17,6 +16,9 @@ pub fn add_routes(edit router: http.Router<Text>) {
 
 data Change is Json { turbine: TurbineNumber, setting: Setting }
 data Trial is Json { wind: Wind, changes: List<Change> }
+
+// `gain_cents` is the change in that owner's sales.
+data Effect is Json { owner: Text, before_wh: Int, after_wh: Int, gain_cents: Int }
 
 // `effects` has each owner whose output would change, with the one who gains most first.
 data TrialResult is Json { gain_cents: Int, effects: List<Effect> }
