@@ -14,10 +14,14 @@ import ./wind { Wind }
 pub data Prospect {
   before: Layout,
   after: Layout,
-  running: List<Terms> = [],
+  running: List<Deal> = [],
   proposed: List<Terms> = [],
   building_cents: Int = 0,
 }
+
+// A deal as it's counted on one side of an appraisal. It pays the turbine's owner, and `payer` is
+// none if it's proposed for the member's own turbine.
+pub data Counted { terms: Terms, payer: Text? }
 
 // `gain_cents` is the change in that owner's sales.
 pub data Effect { owner: Text, before_wh: Int, after_wh: Int, gain_cents: Int }
@@ -50,15 +54,8 @@ pub data Appraisal {
 pub Appraisal is Json
 
 pub fn appraise(member: Str, winds: [Spell], prospect: Prospect) -> Appraisal {
-  claim result.before.adds_up(member, winds, prospect.before, prospect.running)
-  claim result.after.adds_up(
-    member,
-    winds,
-    prospect.after,
-    prospect.running.filter(terms => prospect.after.turbines.has(terms.turbine))
-      + prospect.proposed,
-  )
-
+  claim result.before.adds_up(member, winds, prospect.before, prospect.counted_before())
+  claim result.after.adds_up(member, winds, prospect.after, prospect.counted_after(member))
   claim are_effects(result.effects, winds, prospect.before, prospect.after)
   claim result.deals.size == prospect.proposed.size
   claim every at, terms in prospect.proposed {
@@ -69,13 +66,19 @@ pub fn appraise(member: Str, winds: [Spell], prospect: Prospect) -> Appraisal {
   before = Played(winds, prospect.before)
   after = Played(winds, prospect.after)
 
+  running = prospect.running.map(deal => Counted { terms: deal.terms, payer: deal.payer })
+  proposed = prospect.proposed.map(terms => {
+    is_own = prospect.after.owner_of(terms.turbine) == member
+    Counted { terms, payer: if is_own { none } else { member } }
+  })
+
   // A deal ends with its turbine.
-  still_running = prospect.running.filter(terms => prospect.after.turbines.has(terms.turbine))
+  planned = running.filter(deal => prospect.after.turbines.has(deal.terms.turbine)) + proposed
   Appraisal {
     hours: winds.sum(spell => spell.hours),
     effects: effects(before, after),
-    before: before.earnings(member, prospect.running),
-    after: after.earnings(member, still_running + prospect.proposed),
+    before: before.earnings(member, running),
+    after: after.earnings(member, planned),
     deals: prospect.proposed.map(terms => after.due(terms)),
     building_cents: prospect.building_cents,
   }
@@ -156,23 +159,19 @@ fn Played.due(self, terms: Terms) -> Due {
   Due { hours, cents: hours * terms.cents_per_hour }
 }
 
-fn Played.earnings(self, member: Str, deals: [Terms]) -> Earnings {
-  claim result.adds_up(member, @winds, @layout, deals)
+fn Played.earnings(self, owner: Str, deals: [Counted]) -> Earnings {
+  claim result.adds_up(owner, @winds, @layout, deals)
 
   var receive_cents = 0, pay_cents = 0
-  for done, terms in deals {
-    invariant receive_cents == total_received(@winds, @layout, member, deals[..done])
-    invariant pay_cents == total_paid(@winds, @layout, member, deals[..done])
+  for done, deal in deals {
+    invariant receive_cents == total_received(@winds, @layout, owner, deals[..done])
+    invariant pay_cents == total_paid(@winds, @layout, owner, deals[..done])
 
-    cents = @due(terms).cents
-    if @layout.owner_of(terms.turbine) == member {
-      receive_cents += cents
-    } else {
-      pay_cents += cents
-    }
+    if @layout.owner_of(deal.terms.turbine) == owner { receive_cents += @due(deal.terms).cents }
+    if deal.payer == owner { pay_cents += @due(deal.terms).cents }
   }
 
-  (output_wh, loss_wh) = @energy(member)
+  (output_wh, loss_wh) = @energy(owner)
   Earnings {
     output_wh,
     loss_wh,

@@ -114,7 +114,7 @@ test "running and proposed deals pay what they would on a real day" (
   prospect = Prospect {
     before: layout,
     after: layout,
-    running: running.map(each => each.terms),
+    running,
     proposed: proposed.map(each => each.terms),
   }
 

@@ -19,7 +19,7 @@ pub proof fn totals_agree(
   member: Str,
   winds: [Spell],
   layout: Layout,
-  counted: [Terms],
+  counted: [Counted],
   today: Int,
   weather: [Wind],
   deals: [(Text, Deal)],

@@ -45,35 +45,44 @@ spec fn cents_due(winds: [Spell], layout: Layout, terms: Terms) -> Int {
   hours_kept(winds, layout, terms) * terms.cents_per_hour
 }
 
-spec fn total_received(winds: [Spell], layout: Layout, member: Str, deals: [Terms]) -> Int {
-  deals.sum(terms => if layout.owns(member, terms.turbine) {
-    cents_due(winds, layout, terms)
+spec fn Prospect.counted_before(self) -> [Counted] {
+  @running.map(deal => Counted { terms: deal.terms, payer: deal.payer })
+}
+
+// The running deals whose turbines still stand, and then the proposed ones.
+spec fn Prospect.counted_after(self, member: Str) -> [Counted] {
+  @counted_before().filter(deal => @after.turbines.has(deal.terms.turbine))
+    + @proposed.map(terms => Counted {
+      terms,
+      payer: if @after.owns(member, terms.turbine) { none } else { member },
+    })
+}
+
+spec fn total_received(winds: [Spell], layout: Layout, owner: Str, deals: [Counted]) -> Int {
+  deals.sum(deal => if layout.owns(owner, deal.terms.turbine) {
+    cents_due(winds, layout, deal.terms)
   } else {
     0
   })
 }
 
-spec fn total_paid(winds: [Spell], layout: Layout, member: Str, deals: [Terms]) -> Int {
-  deals.sum(terms => if layout.owns(member, terms.turbine) {
-    0
-  } else {
-    cents_due(winds, layout, terms)
-  })
+spec fn total_paid(winds: [Spell], layout: Layout, owner: Str, deals: [Counted]) -> Int {
+  deals.sum(deal => if deal.payer == owner { cents_due(winds, layout, deal.terms) } else { 0 })
 }
 
-// These are the member's totals over those winds. Sales are rounded down once, at 6 cents a kWh.
+// These are the owner's totals over those winds. Sales are rounded down once, at 6 cents a kWh.
 spec fn Earnings.adds_up(
   self,
-  member: Str,
+  owner: Str,
   winds: [Spell],
   layout: Layout,
-  deals: [Terms],
+  deals: [Counted],
 ) -> Bool {
-  @output_wh == total_output(winds, layout, member)
-    and @loss_wh == total_loss(winds, layout, member)
+  @output_wh == total_output(winds, layout, owner)
+    and @loss_wh == total_loss(winds, layout, owner)
     and @sales_cents == @output_wh * 6 / 1_000
-    and @receive_cents == total_received(winds, layout, member, deals)
-    and @pay_cents == total_paid(winds, layout, member, deals)
+    and @receive_cents == total_received(winds, layout, owner, deals)
+    and @pay_cents == total_paid(winds, layout, owner, deals)
     and @net_cents == @sales_cents + @receive_cents - @pay_cents
 }
 

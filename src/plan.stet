@@ -5,7 +5,7 @@ import ./access
 import ./appraisal { Prospect }
 import ./climate { Spell }
 import ./day { Layout }
-import ./deal { Terms }
+import ./deal { Deal, Terms }
 import ./land { Meters, Plot, Spot }
 import ./plots
 import ./rotor { Setting }
@@ -36,7 +36,7 @@ pub data Known {
   layout: Layout,
   plots: Plots,
   turbines_built: Int,
-  running: List<Terms>,
+  running: List<Deal>,
 }
 
 pub fn Known.new(state: State, member: Str, name: Str) -> Known {
@@ -48,7 +48,7 @@ pub fn Known.new(state: State, member: Str, name: Str) -> Known {
     layout,
     plots: copy state.plots,
     turbines_built: state.turbines_built,
-    running: state.running_terms_of(member),
+    running: state.running_deals_of(member),
   }
 }
 
@@ -104,7 +104,7 @@ fn add_turbines(edit layout: Layout, sites: [Site], known: Known) {
 fn check_proposals(proposed: [Terms], layout: Layout, known: Known) {
   for at, terms in proposed {
     turbine = layout.turbines.get(terms.turbine) else fail no_such_turbine()
-    is_repeat = known.running.any(other => other.is_same_promise(terms))
+    is_repeat = known.running.any(other => other.terms.is_same_promise(terms))
       or proposed[..at].any(other => other.is_same_promise(terms))
     if is_repeat and turbine.owner != known.member {
       fail error.conflict("You'd pay twice for that promise.", code: "already_paid_for")

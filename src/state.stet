@@ -4,7 +4,7 @@ import server/private_rows { Private }
 import server/saved_state { Tx }
 import server/store
 import ./day { Layout }
-import ./deal { Deal, Promise, Terms }
+import ./deal { Deal, Promise }
 import ./invitations { CodeHash }
 import ./land { Plot }
 import ./report { Report }
@@ -246,10 +246,10 @@ pub fn State.deal_ids_of(self, member: Str) -> List<Text> {
   @deals.all_with_key(it => it.party, member).keys().sorted()
 }
 
-// The terms of each running deal that this member pays or is paid for.
-pub fn State.running_terms_of(self, member: Str) -> List<Terms> {
+// Each running deal that this member pays or is paid for.
+pub fn State.running_deals_of(self, member: Str) -> List<Deal> {
   own = @deal_ids_of(member).map(id => @deals.get(id) else panic("that deal was just found"))
-  own.filter(deal => not deal.is_offer()).map(deal => deal.terms)
+  own.filter(deal => not deal.is_offer())
 }
 
 pub fn State.layout(self) -> Layout {
