@@ -23,8 +23,9 @@ pub data Prospect {
 // none if it's proposed for the member's own turbine.
 pub data Counted { terms: Terms, payer: Text? }
 
-// `gain_cents` is the change in that owner's sales.
-pub data Effect { owner: Text, before_wh: Int, after_wh: Int, gain_cents: Int }
+// `gain_cents` is the change in that owner's sales. `net_gain_cents` also counts the member's
+// deals, but never other people's, which are secret.
+pub data Effect { owner: Text, before_wh: Int, after_wh: Int, gain_cents: Int, net_gain_cents: Int }
 pub Effect is Json
 
 // One owner's totals over all the hours.
@@ -40,8 +41,8 @@ pub data Earnings {
 // What one deal pays, and for how many hours.
 pub data Due { hours: Int, cents: Int }
 
-// `effects` has each owner whose output would change, with the one who gains most first. `deals`
-// has an item for each that's proposed.
+// `effects` has each owner whose output or net would change, with the one whose sales gain most
+// first. `deals` has an item for each that's proposed.
 pub data Appraisal {
   hours: Int,
   effects: List<Effect>,
@@ -56,7 +57,7 @@ pub Appraisal is Json
 pub fn appraise(member: Str, winds: [Spell], prospect: Prospect) -> Appraisal {
   claim result.before.adds_up(member, winds, prospect.before, prospect.counted_before())
   claim result.after.adds_up(member, winds, prospect.after, prospect.counted_after(member))
-  claim are_effects(result.effects, winds, prospect.before, prospect.after)
+  claim prospect.has_effects(result.effects, member, winds)
   claim result.deals.size == prospect.proposed.size
   claim every at, terms in prospect.proposed {
     result.deals[at].hours == hours_kept(winds, prospect.after, terms)
@@ -76,7 +77,7 @@ pub fn appraise(member: Str, winds: [Spell], prospect: Prospect) -> Appraisal {
   planned = running.filter(deal => prospect.after.turbines.has(deal.terms.turbine)) + proposed
   Appraisal {
     hours: winds.sum(spell => spell.hours),
-    effects: effects(before, after),
+    effects: effects(before, running, after, planned),
     before: before.earnings(member, running),
     after: after.earnings(member, planned),
     deals: prospect.proposed.map(terms => after.due(terms)),
@@ -182,15 +183,20 @@ fn Played.earnings(self, owner: Str, deals: [Counted]) -> Earnings {
   }
 }
 
-fn effects(before: Played, after: Played) -> List<Effect> {
+fn effects(before: Played, running: [Counted], after: Played, planned: [Counted]) -> List<Effect> {
   proved require before.winds == after.winds
-  claim are_effects(result, after.winds, before.layout, after.layout)
+  claim are_effects(result, after.winds, before.layout, running, after.layout, planned)
 
   changed = after.layout.names.filter_map((id, name) => {
-    (before_wh, after_wh) = (before.energy(id).0, after.energy(id).0)
-    if after_wh == before_wh { return none }
-    gain_cents = sales_cents(after_wh) - sales_cents(before_wh)
-    Effect { owner: name, before_wh, after_wh, gain_cents }
+    (was, now) = (before.earnings(id, running), after.earnings(id, planned))
+    if now.output_wh == was.output_wh and now.net_cents == was.net_cents { return none }
+    Effect {
+      owner: name,
+      before_wh: was.output_wh,
+      after_wh: now.output_wh,
+      gain_cents: now.sales_cents - was.sales_cents,
+      net_gain_cents: now.net_cents - was.net_cents,
+    }
   })
 
   changed.sorted_by(effect => (-effect.gain_cents, effect.owner[..]))

@@ -65,6 +65,7 @@ test "each side of an appraisal is what a real day reports" (
       before_wh: before.output_wh,
       after_wh: after.output_wh,
       gain_cents: after.sales_cents - before.sales_cents,
+      net_gain_cents: after.net_cents - before.net_cents,
     }
 
     listed = appraised.effects.filter(each => each.owner == effect.owner)

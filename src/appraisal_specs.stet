@@ -86,19 +86,39 @@ spec fn Earnings.adds_up(
     and @net_cents == @sales_cents + @receive_cents - @pay_cents
 }
 
-// These list just the owners whose output differs between the two layouts.
-spec fn are_effects(listed: [Effect], winds: [Spell], before: Layout, after: Layout) -> Bool {
+spec fn total_net(winds: [Spell], layout: Layout, owner: Str, deals: [Counted]) -> Int {
+  total_output(winds, layout, owner) * 6 / 1_000
+    + total_received(winds, layout, owner, deals)
+    - total_paid(winds, layout, owner, deals)
+}
+
+// These list just the owners whose output or net differs between the two layouts and their deals.
+spec fn are_effects(
+  listed: [Effect],
+  winds: [Spell],
+  before: Layout,
+  running: [Counted],
+  after: Layout,
+  planned: [Counted],
+) -> Bool {
   every effect in listed {
-    effect.before_wh != effect.after_wh
+    (effect.before_wh != effect.after_wh or effect.net_gain_cents != 0)
       and effect.gain_cents == effect.after_wh * 6 / 1_000 - effect.before_wh * 6 / 1_000
       and any id, name in after.names {
         effect.owner == name
           and effect.before_wh == total_output(winds, before, id)
           and effect.after_wh == total_output(winds, after, id)
+          and effect.net_gain_cents
+            == total_net(winds, after, id, planned) - total_net(winds, before, id, running)
       }
   }
     and every id, name in after.names {
-      total_output(winds, before, id) == total_output(winds, after, id)
+      (total_output(winds, before, id) == total_output(winds, after, id)
+          and total_net(winds, before, id, running) == total_net(winds, after, id, planned))
         or any effect in listed { effect.owner == name }
     }
+}
+
+spec fn Prospect.has_effects(self, listed: [Effect], member: Str, winds: [Spell]) -> Bool {
+  are_effects(listed, winds, @before, @counted_before(), @after, @counted_after(member))
 }

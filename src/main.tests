@@ -979,9 +979,9 @@ test "an appraisal shows who would gain and lose over some winds" with scenarios
     bos = appraise(bo, [mix, turn])
     expect bos.status() == 200 and bos.int_at("hours") == 20 and bos.int_at("effects.size") == 2
     expect bos.json_at("effects.0")
-      == `{"owner":"bo","before_wh":19208732,"after_wh":23840490,"gain_cents":27790}`
+      == `{"owner":"bo","before_wh":19208732,"after_wh":23840490,"gain_cents":27790,"net_gain_cents":27790}`
     expect bos.json_at("effects.1")
-      == `{"owner":"ana","before_wh":26540190,"after_wh":25192290,"gain_cents":-8088}`
+      == `{"owner":"ana","before_wh":26540190,"after_wh":25192290,"gain_cents":-8088,"net_gain_cents":-8088}`
     expect bos.int_at("before.loss_wh") == 7_331_458 and bos.int_at("after.loss_wh") == 2_699_700
     expect bos.int_at("before.sales_cents") == 115_252
       and bos.int_at("after.sales_cents") == 143_042
@@ -1264,7 +1264,7 @@ test "a newcomer appraises a site, and nothing is claimed or built" with scenari
     expect site.json_at("after")
       == `{"output_wh":526848,"loss_wh":627171,"sales_cents":3161,"receive_cents":0,"pay_cents":0,"net_cents":3161}`
     expect site.json_at("effects")
-      == `[{"owner":"bo","before_wh":0,"after_wh":526848,"gain_cents":3161}]`
+      == `[{"owner":"bo","before_wh":0,"after_wh":526848,"gain_cents":3161,"net_gain_cents":3161}]`
 
     stopped = `"build":[{"x":5040,"y":4620,"settings":{"NW":{"power":0}}}]`
     expect appraise(bo, [breeze, stopped]).json_at("effects") == "[]"
@@ -1376,5 +1376,104 @@ test "an appraisal that races a removal and a day sees the plateau before or aft
     wait(10s)
     expect next_day() == 2
     expect balance("bo") == bo.get("/reports/1").int_at("summary.net_cents") - 300_000
+  })
+}
+
+// Each effect's owner, `gain_cents` and `net_gain_cents`, in order.
+fn gains(appraisal: Reply) -> List<(Text, Int, Int)> {
+  json.parse(appraisal.body).at("effects").items().map(each => {
+    (each.at("owner").text(), each.at("gain_cents").int(), each.at("net_gain_cents").int())
+  })
+}
+
+test "a proposed deal moves its price from the caller's net gain to the neighbor's" with scenarios {
+  with_server(() => {
+    (_, bo) = ana_and_bo()
+    expect gains(appraise(bo, [mix, turn, proposal]))
+      == [("bo", 27_790, 10_990), ("ana", -8_088, 8_712)]
+    expect gains(appraise(bo, [mix, turn, proposal.replace("1400", "674")]))
+      == [("bo", 27_790, 19_702), ("ana", -8_088, 0)]
+    expect gains(appraise(bo, [mix, turn])) == [("bo", 27_790, 27_790), ("ana", -8_088, -8_088)]
+    expect gains(appraise(bo, [mix, proposal])) == []
+  })
+}
+
+test "a proposed deal for the caller's own turbine is taken from nobody" with scenarios {
+  with_server(() => {
+    (ana, _) = ana_and_bo()
+    expect gains(appraise(ana, [mix, turn, proposal]))
+      == [("bo", 27_790, 27_790), ("ana", -8_088, 8_712)]
+  })
+}
+
+test "a caller with no land is listed for what they'd pay" with scenarios {
+  with_server(() => {
+    _ = ana_and_bo()
+    cys = appraise(sign_up("cy"), [mix, turn, proposal])
+    expect gains(cys) == [("bo", 27_790, 27_790), ("cy", 0, -16_800), ("ana", -8_088, 8_712)]
+    expect cys.int_at("effects.1.before_wh") == 0 and cys.int_at("effects.1.after_wh") == 0
+  })
+}
+
+test "a deal lists both its parties, even if no output changes" with scenarios {
+  with_server(() => {
+    (ana, bo) = ana_and_bo()
+    expect ana.put("/turbines/1/settings/NW", `{"yaw":20}`).status() == 200
+    bos = appraise(bo, [mix, proposal])
+    expect gains(bos) == [("ana", 0, 16_800), ("bo", 0, -16_800)]
+    for at, wh in [25_192_290, 23_840_490] {
+      expect bos.int_at("effects.{at}.before_wh") == wh
+        and bos.int_at("effects.{at}.after_wh") == wh
+    }
+  })
+}
+
+const turn_back = turn.replace("20", "0")
+
+test "net gains count a running deal on both sides, and an offer on neither" with scenarios {
+  with_server(() => {
+    (ana, bo) = ana_and_bo()
+    offered = offer_to_turn(ana, bo)
+    expect gains(appraise(bo, [mix, turn_back]))
+      == [("ana", 8_088, 8_088), ("bo", -27_790, -27_790)]
+
+    expect accept(ana, offered).status() == 200
+    expect gains(appraise(bo, [mix, turn_back]))
+      == [("ana", 8_088, -8_712), ("bo", -27_790, -10_990)]
+    expect gains(appraise(bo, [mix])) == []
+  })
+}
+
+test "a new promise is weighed against the one that's already paid for" with scenarios {
+  with_server(() => {
+    (ana, bo) = ana_and_bo()
+    _ = accept(ana, offer_to_turn(ana, bo))
+    further = [mix, turn.replace("20", "25"), proposal.replace("20", "25").replace("1400", "1700")]
+    expect gains(appraise(bo, further)) == [("bo", 4_010, 410), ("ana", -4_251, -651)]
+  })
+}
+
+test "removing a turbine saves its deal's payer what they paid" with scenarios {
+  with_server(() => {
+    (ana, bo) = ana_and_bo()
+    _ = accept(ana, offer_to_turn(ana, bo))
+    expect gains(appraise(ana, [mix, `"remove":[1]`]))
+      == [("bo", 16_199, 32_999), ("ana", -151_153, -167_953)]
+  })
+}
+
+test "a payer who has given up their land is listed, but only for a party" with scenarios {
+  with_server(() => {
+    (ana, bo) = ana_and_bo()
+    cy = sign_up("cy")
+    expect claim_plot(cy, "E5").status() == 201
+    expect accept(ana, offer_to_turn(ana, cy)).status() == 200
+    expect cy.delete("/plots/E5").status() == 204
+    expect gains(appraise(ana, [mix, turn_back]))
+      == [("ana", 8_088, -8_712), ("cy", 0, 16_800), ("bo", -27_790, -27_790)]
+
+    // Bo mustn't learn that Cy pays Ana.
+    expect gains(appraise(bo, [mix, turn_back]))
+      == [("ana", 8_088, 8_088), ("bo", -27_790, -27_790)]
   })
 }
