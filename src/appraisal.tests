@@ -82,8 +82,13 @@ test "each side of an appraisal is what a real day reports" (
 data SampleDeal { turbine: GridStep, row: GridStep, is_in_table: Bool, cents: deal.HourlyCents }
 
 // Each is for a turbine and a wind that there is, so that many pay. One end of each is Ann, and the
-// other is Bo if the turbine is hers.
-fn anns_deals(sampled: [SampleDeal], winds: [Spell], layout: Layout) -> List<Deal> {
+// other is `payer` if the turbine is hers.
+fn anns_deals(
+  sampled: [SampleDeal],
+  winds: [Spell],
+  layout: Layout,
+  payer: Str = "bo",
+) -> List<Deal> {
   sampled.filter_map(sample => {
     turbine = try layout.turbines.get(sample.turbine + 1)
     from = winds.get(sample.row)?.from else Direction.w
@@ -96,7 +101,7 @@ fn anns_deals(sampled: [SampleDeal], winds: [Spell], layout: Layout) -> List<Dea
         cents_per_hour: sample.cents,
         days: 1,
       },
-      payer: if turbine.owner == "ann" { "bo" } else { "ann" },
+      payer: if turbine.owner == "ann" { payer } else { "ann" },
       payee: turbine.owner,
       offered_by_payer: true,
       first_day: 1,
@@ -126,6 +131,60 @@ test "running and proposed deals pay what they would on a real day" (
     report = real_day(winds, layout, [only]).get(only.payer) else panic("a payer gets a report")
     Due { hours: report.summary.to_pay[0].hours.size, cents: report.summary.to_pay[0].cents }
   })
+}
+
+// Puts those settings in the first turbines' tables, and takes down one turbine if it's Ann's.
+fn changed_by_ann(take layout: Layout, settings: [Setting], removed: TurbineNumber) -> Layout {
+  for at, setting in settings {
+    edit turbine = layout.turbines.get(at + 1) else break
+    turbine.settings = Map.of(Direction.all, from => (from, setting))
+  }
+
+  if layout.turbines.get(removed)?.owner == "ann" { _ = layout.turbines.swap_remove(removed) }
+  layout
+}
+
+test "each owner's net gain is the difference between two real days" (
+  standing: List<Sample>,
+  rows: List<(Direction, Hundredths, FewHours)>,
+  settings: List<Setting>,
+  removed: GridStep,
+  with_bo: List<SampleDeal>,
+  with_cy: List<SampleDeal>,
+  wanted: List<SampleDeal>,
+) {
+  (winds, before) = (sample_winds(rows), sample_layout(standing))
+  running = anns_deals(with_bo, winds, before) + anns_deals(with_cy, winds, before, payer: "cy")
+  after = changed_by_ann(before, settings, removed)
+
+  // A real deal needs a payer, so a stranger pays for those that Ann proposes for her own turbines.
+  proposed = anns_deals(wanted, winds, after, payer: "stranger")
+  var with_stranger = copy after
+  with_stranger.names["stranger"] = "STRANGER"
+  surviving = running.filter(each => after.turbines.has(each.terms.turbine))
+  first = real_day(winds, before, running)
+  second = real_day(winds, with_stranger, surviving + proposed)
+
+  expected = owners.filter_map(owner => {
+    (was, now) = (reported(first, owner), reported(second, owner))
+    gain_cents = now.sales_cents - was.sales_cents
+    net_gain_cents =
+      gain_cents + (now.receive_cents - was.receive_cents) - (now.pay_cents - was.pay_cents)
+    if now.output_wh == was.output_wh and net_gain_cents == 0 { return none }
+    Effect {
+      owner: owner.upper_ascii(),
+      before_wh: was.output_wh,
+      after_wh: now.output_wh,
+      gain_cents,
+      net_gain_cents,
+    }
+  })
+
+  prospect = Prospect { before, after, running, proposed: proposed.map(each => each.terms) }
+  appraised = appraise("ann", winds, prospect)
+  expect appraised.effects == expected.sorted_by(each => -each.gain_cents)
+  expect (appraised.effects.first_where(each => each.owner == "ANN")?.net_gain_cents else 0)
+    == appraised.after.net_cents - appraised.before.net_cents
 }
 
 test "owners who gain the same are listed by name, whatever their ids" {

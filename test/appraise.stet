@@ -20,7 +20,7 @@ data Earnings is Json {
   net_cents: Int,
 }
 
-data Effect is Json { gain_cents: Int }
+data Effect is Json { owner: Text, gain_cents: Int, net_gain_cents: Int }
 data Appraisal is Json { hours: Int, effects: List<Effect>, before: Earnings, after: Earnings }
 
 fn check_appraisal_of_day(api: web.Client, day: Int) {
@@ -91,6 +91,16 @@ fn appraise_the_largest_plan(api: web.Client) {
   appraised = api.post_json<Appraisal>("/appraisals", plan.finish())
   if appraised.hours != 500 * 8_760 or appraised.after.receive_cents != 0 {
     panic("the largest plan is misjudged")
+  }
+
+  own = appraised.effects.first_where(effect => effect.owner == "owner0")?.net_gain_cents
+  if own != appraised.after.net_cents - appraised.before.net_cents {
+    panic("the caller's net gain isn't the change in their net")
+  }
+
+  // Each of the plan's deals has a payer.
+  if appraised.effects.sum(effect => effect.net_gain_cents - effect.gain_cents) != 0 {
+    panic("deals make or lose money")
   }
 }
 
