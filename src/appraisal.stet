@@ -1,5 +1,5 @@
 // What a plan is worth: some winds are played on the plateau as it stands, and again with the plan.
-part appraisal_agreement, appraisal_specs
+part appraisal_agreement, appraisal_gains, appraisal_specs
 
 import json { Json }
 import ./climate { Spell }
@@ -64,17 +64,17 @@ pub fn appraise(member: Str, winds: [Spell], prospect: Prospect) -> Appraisal {
       and result.deals[at].cents == cents_due(winds, prospect.after, terms)
   }
 
+  // The member's own net gain is the change in their net, which is 0 if they aren't listed.
+  claim if prospect.after.has_unique_names() and prospect.after.names.get(member) is some(name) {
+    net_gain_under(result.effects, name) == result.after.net_cents - result.before.net_cents
+  } by {
+    net_gain_is_shown(result.effects, member, winds, prospect)
+  }
+
   before = Played(winds, prospect.before)
   after = Played(winds, prospect.after)
 
-  running = prospect.running.map(deal => Counted { terms: deal.terms, payer: deal.payer })
-  proposed = prospect.proposed.map(terms => {
-    is_own = prospect.after.owner_of(terms.turbine) == member
-    Counted { terms, payer: if is_own { none } else { member } }
-  })
-
-  // A deal ends with its turbine.
-  planned = running.filter(deal => prospect.after.turbines.has(deal.terms.turbine)) + proposed
+  (running, planned) = prospect.counted(member)
   Appraisal {
     hours: winds.sum(spell => spell.hours),
     effects: effects(before, running, after, planned),
@@ -83,6 +83,21 @@ pub fn appraise(member: Str, winds: [Spell], prospect: Prospect) -> Appraisal {
     deals: prospect.proposed.map(terms => after.due(terms)),
     building_cents: prospect.building_cents,
   }
+}
+
+// The deals that count without the plan, and with it.
+fn Prospect.counted(self, member: Str) -> (List<Counted>, List<Counted>) {
+  claim result.0 == @counted_before() and result.1 == @counted_after(member)
+
+  running = @running.map(deal => Counted { terms: deal.terms, payer: deal.payer })
+  proposed = @proposed.map(terms => {
+    is_own = @after.turbines.get(terms.turbine)?.owner == member
+    Counted { terms, payer: if is_own { none } else { member } }
+  })
+
+  // A deal ends with its turbine.
+  still_running = running.filter(deal => @after.turbines.has(deal.terms.turbine))
+  (running, still_running + proposed)
 }
 
 // What one turbine did in each hour of a spell.
@@ -187,17 +202,28 @@ fn effects(before: Played, running: [Counted], after: Played, planned: [Counted]
   proved require before.winds == after.winds
   claim are_effects(result, after.winds, before.layout, running, after.layout, planned)
 
-  changed = after.layout.names.filter_map((id, name) => {
+  var changed = List<Effect>()
+  for id, name in after.layout.names {
+    invariant every effect in changed {
+      effect.is_true(after.winds, before.layout, running, after.layout, planned)
+    }
+
+    invariant every owner, owner_name in after.layout.names {
+      _rest.has(owner)
+        or is_unaffected(owner, after.winds, before.layout, running, after.layout, planned)
+        or any effect in changed { effect.owner == owner_name }
+    }
+
     (was, now) = (before.earnings(id, running), after.earnings(id, planned))
-    if now.output_wh == was.output_wh and now.net_cents == was.net_cents { return none }
-    Effect {
+    if now.output_wh == was.output_wh and now.net_cents == was.net_cents { continue }
+    changed.push(Effect {
       owner: name,
       before_wh: was.output_wh,
       after_wh: now.output_wh,
       gain_cents: now.sales_cents - was.sales_cents,
       net_gain_cents: now.net_cents - was.net_cents,
-    }
-  })
+    })
+  }
 
   changed.sorted_by(effect => (-effect.gain_cents, effect.owner[..]))
 }

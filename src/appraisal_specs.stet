@@ -92,6 +92,38 @@ spec fn total_net(winds: [Spell], layout: Layout, owner: Str, deals: [Counted]) 
     - total_paid(winds, layout, owner, deals)
 }
 
+// This has one owner's figures, and their output or net differs between the two sides.
+spec fn Effect.is_true(
+  self,
+  winds: [Spell],
+  before: Layout,
+  running: [Counted],
+  after: Layout,
+  planned: [Counted],
+) -> Bool {
+  (@before_wh != @after_wh or @net_gain_cents != 0)
+    and @gain_cents == @after_wh * 6 / 1_000 - @before_wh * 6 / 1_000
+    and any id, name in after.names {
+      @owner == name
+        and @before_wh == total_output(winds, before, id)
+        and @after_wh == total_output(winds, after, id)
+        and @net_gain_cents
+          == total_net(winds, after, id, planned) - total_net(winds, before, id, running)
+    }
+}
+
+spec fn is_unaffected(
+  owner: Str,
+  winds: [Spell],
+  before: Layout,
+  running: [Counted],
+  after: Layout,
+  planned: [Counted],
+) -> Bool {
+  total_output(winds, before, owner) == total_output(winds, after, owner)
+    and total_net(winds, before, owner, running) == total_net(winds, after, owner, planned)
+}
+
 // These list just the owners whose output or net differs between the two layouts and their deals.
 spec fn are_effects(
   listed: [Effect],
@@ -101,20 +133,9 @@ spec fn are_effects(
   after: Layout,
   planned: [Counted],
 ) -> Bool {
-  every effect in listed {
-    (effect.before_wh != effect.after_wh or effect.net_gain_cents != 0)
-      and effect.gain_cents == effect.after_wh * 6 / 1_000 - effect.before_wh * 6 / 1_000
-      and any id, name in after.names {
-        effect.owner == name
-          and effect.before_wh == total_output(winds, before, id)
-          and effect.after_wh == total_output(winds, after, id)
-          and effect.net_gain_cents
-            == total_net(winds, after, id, planned) - total_net(winds, before, id, running)
-      }
-  }
+  every effect in listed { effect.is_true(winds, before, running, after, planned) }
     and every id, name in after.names {
-      (total_output(winds, before, id) == total_output(winds, after, id)
-          and total_net(winds, before, id, running) == total_net(winds, after, id, planned))
+      is_unaffected(id, winds, before, running, after, planned)
         or any effect in listed { effect.owner == name }
     }
 }

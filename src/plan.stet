@@ -40,6 +40,8 @@ pub data Known {
 }
 
 pub fn Known.new(state: State, member: Str, name: Str) -> Known {
+  claim result.member == member and result.layout.names.get(member) == name
+
   // A member who has never had land isn't an owner yet.
   var layout = state.layout()
   layout.names[member] = name
@@ -54,6 +56,8 @@ pub fn Known.new(state: State, member: Str, name: Str) -> Known {
 
 // Fails if the plan can't be carried out.
 pub fn Plan.prospect(self, known: Known) -> Prospect {
+  claim if succeeds { result.after.names == known.layout.names }
+
   var after = known.layout
   for number in @remove {
     removed = after.turbines.swap_remove(number) else fail no_such_turbine()
