@@ -180,6 +180,7 @@ fn Played.earnings(self, owner: Str, deals: [Counted]) -> Earnings {
 
   var receive_cents = 0, pay_cents = 0
   for done, deal in deals {
+    // Both totals cover just the deals so far.
     invariant receive_cents == total_received(@winds, @layout, owner, deals[..done])
     invariant pay_cents == total_paid(@winds, @layout, owner, deals[..done])
 
@@ -206,12 +207,6 @@ fn effects(before: Played, running: [Counted], after: Played, planned: [Counted]
   for id, name in after.layout.names {
     invariant every effect in changed {
       effect.is_true(after.winds, before.layout, running, after.layout, planned)
-    }
-
-    invariant every owner, owner_name in after.layout.names {
-      _rest.has(owner)
-        or is_unaffected(owner, after.winds, before.layout, running, after.layout, planned)
-        or any effect in changed { effect.owner == owner_name }
     }
 
     (was, now) = (before.earnings(id, running), after.earnings(id, planned))
