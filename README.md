@@ -73,15 +73,22 @@ above.
 call $BO POST /appraisals '{"build":[{"x":5040,"y":4620}]}'
 call $BO POST /appraisals '{"build":[{"x":4920,"y":4120}]}'
 
-# What would a deal be worth to him on the first site?
-call $BO POST /appraisals '{"build":[{"x":5040,"y":4620}],
-  "changes":[{"turbine":1,"from":"NW","setting":{"yaw":20}}],
+# Say that he builds on the first. Would Ana agree to turn aside for 14 euros an hour?
+call $BO POST /plots '{"plot":"G6"}'
+call $BO POST /turbines '{"x":5040,"y":4620}'
+call $BO POST /appraisals '{"changes":[{"turbine":1,"from":"NW","setting":{"yaw":20}}],
   "deals":[{"turbine":1,"from":"NW","setting":{"yaw":20},"cents_per_hour":1400,"days":30}]}'
 ```
 
-Ana would turn aside for 1,412 hours. Compared with the first reply's `effects`, that gains Bo €31,388
-and costs her €10,535, so any price from €8 to €22 an hour suits them both. At €14 he'd net €729,660,
-which is still less than the second site earns with no deal.
+She'd turn aside for 1,412 hours, and he'd pay her €19,768. In `effects`, `gain_cents` shows her sales
+falling by €10,535 and his rising by €31,388. `net_gain_cents` counts the payment too, and shows that
+she'd be €9,233 better off, and he €11,620. Both stay above 0 at any price from €8 to €22 an hour. At
+€14 he'd net €729,660, which is still less than the second site earns with no deal.
+
+An owner's `net_gain_cents` is their `gain_cents`, plus the change in what they receive, less the
+change in what they pay. It counts the same deals as `before` and `after`, which are **only yours.** A
+neighbor's deals with other people are secret, so they may have more to gain or lose than you're shown.
+A deal that you propose for your own turbine names no payer, so it's taken from nobody's figure.
 
 An appraisal takes everyone's tables as they are now, and **neighbors may not keep them.** They may
 change a table, build or leave on any day, and even a deal doesn't force a setting.
@@ -99,7 +106,7 @@ Every field of a plan is optional, and the last four apply in this order.
 | Reply | |
 |-|-|
 | `hours` | The winds' total |
-| `effects` | Each owner whose output would change, and what their sales would gain, greatest first |
+| `effects` | Each `owner` whose output would change or whose `net_gain_cents` isn't 0, even you if you have no land. It has `before_wh`, `after_wh`, `gain_cents` and `net_gain_cents`, and is ordered by `gain_cents`, greatest first, and then by name |
 | `before`, `after` | Your `output_wh`, `loss_wh`, `sales_cents`, `receive_cents`, `pay_cents` and `net_cents`. Running deals count on both sides and proposed ones after, for all the hours, whatever their days. Offers don't count |
 | `deals` | The `hours` and `cents` of each proposed deal |
 | `building_cents` | What the new turbines cost, which isn't in `net_cents` |
@@ -180,12 +187,19 @@ store, and that sign-in finds the right member.
 **Appraisals,** proved in the same way:
 - With the same weather, turbines and tables, an appraisal's output, loss and sales are those of a
   real day's report, with the plan or without it. Each deal has the same hours and cents in both.
-- `receive_cents` and `pay_cents` add up the deals that are counted, by who owns the turbine, and
-  `net_cents` is sales plus the first, less the second. A removed turbine's deals aren't counted after.
-- `effects` has just the owners whose output would change, with their totals and their gain in sales.
+- `receive_cents` and `pay_cents` add up the deals that are counted, by who owns the turbine and who
+  pays, and `net_cents` is sales plus the first, less the second. A removed turbine's deals aren't
+  counted after.
+- `effects` has just the owners whose output or net would change, with their totals, their gain in
+  sales, and their gain once those same deals are counted.
+- Your own `net_gain_cents` is your `net_cents` after, less before, and if you aren't listed, those are
+  equal. Proposing one more deal for a neighbor's turbine adds its cents to their figure, takes as
+  much from yours, and changes nobody else's. Both suppose that no two owners, or you and an owner,
+  share a name.
 - The compiler checks that the route saves nothing.
 - *Only tested:* which of your deals are found to be running, that the plan's removals, sites and
-  changes are carried out as they were sent, its refusals and cost, and the order of `effects`.
+  changes are carried out as they were sent, its refusals and cost, the order of `effects`, and that
+  nobody is listed twice.
 
 **Saved data,** proved for every route and job, and also checked on every change:
 - Nobody changes someone else's plots or turbines, and a turbine never moves.
