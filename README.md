@@ -187,24 +187,27 @@ store, and that sign-in finds the right member.
 **Appraisals,** proved in the same way:
 - With the same weather, turbines and tables, an appraisal's output, loss and sales are those of a
   real day's report, with the plan or without it. Each deal has the same hours and cents in both.
-- `receive_cents` and `pay_cents` add up the deals that are counted, by who owns the turbine and who
-  pays, and `net_cents` is sales plus the first, less the second. A removed turbine's deals aren't
-  counted after.
-- `effects` has just the owners whose output or net would change, with their totals, their gain in
-  sales, and their gain once those same deals are counted.
-- Your own `net_gain_cents` is your `net_cents` after, less before, and if you aren't listed, those are
-  equal. Proposing one more deal for a neighbor's turbine adds its cents to their figure, takes as
-  much from yours, and changes nobody else's. Both suppose that no two owners, or you and an owner,
-  share a name.
+- `receive_cents` and `pay_cents` add up your running deals, and in `after` your proposed ones too.
+  A deal stops counting when the plan removes its turbine. `net_cents` is sales plus what you
+  receive, less what you pay.
+- `effects` lists just the owners whose output would change or whose `net_gain_cents` isn't 0, each
+  with their own figures. Only your deals are counted, so a neighbor's real gain may differ.
+- Your own `net_gain_cents` is your `net_cents` after, less before. If you aren't listed, those two
+  are equal.
+- Proposing one more deal for a neighbor's turbine adds its cents to their `net_gain_cents`, takes as
+  much from yours, and changes nobody else's.
 - The compiler checks that the route saves nothing.
-- *Only tested:* which of your deals are found to be running, that the plan's removals, sites and
-  changes are carried out as they were sent, its refusals and cost, the order of `effects`, and that
+- *Supposed:* that no two players share a name, since `effects` goes by name.
+- *Only tested:* that those sums are given the right things to work on: the plateau as it stands, your
+  running deals, and the plan's winds, removals, sites, changes and deals as you sent them.
+- *Also only tested:* a plan's refusals, `hours`, `building_cents`, the order of `effects`, and that
   nobody is listed twice.
 
 **Saved data,** proved for every route and job, and also checked on every change:
 - Nobody changes someone else's plots or turbines, and a turbine never moves.
 - A deal starts only when one party offers it and the other accepts it unchanged. It can't be
-  altered, and it ends just when its last day is played, its turbine goes or a party leaves.
+  altered. It ends just when its last day is played, its turbine is taken down, or a party's deleted
+  account is cleared away.
 - Nobody's running deals and the open offers that they've made grow past 100 together.
 - An offer is only made if its payer has land, and nobody gives up their last plot while an offer
   that they made is open.
@@ -214,10 +217,13 @@ store, and that sign-in finds the right member.
   saved report never changes, and is only deleted with its account.
 - Nobody becomes an owner under exactly the name of another, and an owner's name never changes.
 - A used invitation stays used.
+- *Only tested:* counting an owner's deals and open offers. The rules on the limit of 100 and on the
+  last plot take those counts on trust.
 
-It's also proved that the reports which are saved are those of a day played on all the stored
-turbines and running deals, and that an offer's recipient isn't refused unless they're at their limit
-or its payer already pays for that promise.
+Two more things are proved:
+- The reports that are saved come from playing the day on all the stored turbines and running deals.
+- You can accept an offer that was made to you, unless you're at your limit of 100, or its payer
+  already pays for that promise.
 
 **Invitations,** proved:
 - In a game by invitation, the check on joining passes just the codes that are listed and unused,
@@ -230,8 +236,8 @@ or its payer already pays for that promise.
   compares it with their balance.
 - Your list of deals has only your own. Other people's deals make no difference to whether you can
   see, offer, accept or drop one, to the deal that you're shown, or to the refusal that you get.
-- Nor do they make a difference to what an appraisal is told about the game, which is all that its
-  answer and its refusals are worked out from, besides the plan.
+- An appraisal is worked out from your plan and a copy of the game. Other people's deals make no
+  difference to that copy.
 - *Only tested:* that the handlers pass on those answers and nothing more, and that no other route,
   id or page depends on other people's deals. The server is run with and without a secret deal, and
   an outsider has to be sent the same. Appraisals have a test of their own for that, and the climate
