@@ -1477,3 +1477,37 @@ test "a payer who has given up their land is listed, but only for a party" with 
       == [("ana", 8_088, 8_088), ("bo", -27_790, -27_790)]
   })
 }
+
+test "a landowner can be asked to pay in any spelling that logs them in" with scenarios {
+  (name, spelling) = each(
+    ("bo@example.com", "BO@EXAMPLE.COM"),
+    ("bo@", " Bo@ "),
+    ("@bo", "@BO"),
+    ("Wind @ Work", "wind @ work"),
+    ("Íñigo@páramo.es", "i\u{301}Ñigo@PÁRAMO.es"),
+    ("علی\u{200C}رضا", "علیرضا"),
+  )
+  with_server(() => {
+    (ana, bo) = (joined("ana"), as_user("bo").with_login(join(name)))
+    expect claim_plot(ana, "F7").status() == 201 and build(ana, 4_600, 5_000).status() == 201
+    expect claim_plot(bo, "G6").status() == 201 and can_log_in(spelling)
+    listed = anonymous().get("/plateau").text_at("standings.0.owner")
+    expect listed == name
+
+    for yaw, payer in [listed[..], spelling] {
+      asked = offer(ana, 1, payer: payer, yaw: yaw)
+      expect asked.status() == 201 and asked.text_at("payer") == name
+      expect accept(bo, asked).status() == 200
+    }
+  })
+}
+
+test "an address with no account or no land can't be asked to pay" with scenarios {
+  with_server(() => {
+    (ana, _) = ana_and_bo()
+    expect join("cy@example.com").status() == 200
+    for payer in ["nobody@example.com", "cy@example.com"] {
+      expect refusal(offer(ana, 1, payer: payer)) == (409, "payer_has_no_land")
+    }
+  })
+}
