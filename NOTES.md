@@ -52,6 +52,8 @@
   plot, for someone whom an older version let join under her name.
 - An offer lasts until it's accepted, declined or withdrawn, or its turbine is taken down. A deal
   or an offer that has ended gets 404, and the reports are its only record.
+- A payer may be named in any spelling that logs them in. A name that looks like an email address is
+  only a name, and doesn't show that the address is theirs.
 - An offer's payer has to own a plot when it's made. Its maker can't give up their last plot while
   it's open (`has_open_offers`), so there are never more than 100 open offers for each landowner.
   Offers that an older version kept for a maker with no land stay open.

@@ -77,7 +77,13 @@ data NewOffer is Json { terms: Terms, payer: Text? = none }
 
 fn offer(caller: SignedIn<Text>, request: Request, new: NewOffer) -> Response {
   database.write(request, caller, (state, tx) => {
-    payer = if new.payer is some(name) { tx.members.by_name(name)?.id } else { some(tx.user_id) }
+    // A name with an @ is only a name here, and nobody confirms it as an address.
+    payer = if new.payer is some(name) {
+      tx.members.any_by_name(name)?.id
+    } else {
+      some(tx.user_id)
+    }
+
     deal = new_offer(state, tx.user_id, new.terms, payer)
     id = tx.new_id()
     state.deals.insert(id, deal)
