@@ -1511,3 +1511,31 @@ test "an address with no account or no land can't be asked to pay" with scenario
     }
   })
 }
+
+fn expect_bo_is_still_playing(bo: TestClient) {
+  wait(1m)
+  expect bo.get("/deals").status() == 200 and standings().contains("G6")
+  expect anonymous().get("/turbines/2").text_at("owner") == "bo"
+}
+
+test "a wrong password deletes nothing, even just after logging in" with scenarios {
+  with_server(() => {
+    (_, bo) = ana_and_bo()
+    for wrong in ["wrong password", "a", ""] {
+      reply = bo.call("DELETE", "/me", json.object().put("password", wrong).finish())
+      expect reply.status() == 403 and reply.text_at("error") == "bad_password"
+    }
+
+    expect bo.call("DELETE", "/me", `{"password":5}`).status() == 403
+    expect_bo_is_still_playing(bo)
+    expect bo.call("DELETE", "/me", `{"password":"bo password"}`).status() == 204
+  })
+}
+
+test "a new session needs no password to delete the account" with scenarios {
+  body = each("", `{}`, `{"password":null}`)
+  with_server(() => {
+    expect joined("cy").call("DELETE", "/me", body).status() == 204
+    expect not can_log_in("cy")
+  })
+}
