@@ -53,6 +53,9 @@ fn log_out(caller: SignedIn<Text>, request: Request) -> Response {
 
 // Ten minutes after logging in, a member has to send their password to do this.
 fn leave(caller: SignedIn<Text>, request: Request) -> Response {
+  // Any password that's sent is checked, which the library only does outside the grace.
+  claim before members.delete_account(_, _, sent, _, grace) { sent is none or grace == 0s }
+
   password = account.password_if_sent(request)
   members.delete_account(request, caller, password, database, password_grace: 600s)
 }

@@ -41,6 +41,10 @@ claim never uses members.sign_up_as_guest
 claim never uses members.sign_up_with_identity
 claim never uses members.add_account
 
+// The only way to delete an account is the one that checks the password.
+claim never uses members.delete_account except [accounts.leave]
+claim never uses members.remove_account except [accounts.leave]
+
 fn add_routes(edit router: http.Router<Text>, has_appraisals: Bool) {
   accounts.add_routes(edit router)
   calendar.add_routes(edit router)

@@ -1539,3 +1539,35 @@ test "a new session needs no password to delete the account" with scenarios {
     expect not can_log_in("cy")
   })
 }
+
+type SentPassword = nothing | right | in_json(json.Sample) | in_form(Text)
+
+test "only the right password deletes an account, or none in a new session" (
+  sent: SentPassword,
+  is_new: Bool,
+) with scenarios {
+  with_server(() => {
+    bo = sign_up("bo")
+    wait(if is_new { 590s } else { 610s })
+    (reply, may_delete) = match sent {
+      :nothing => (bo.delete("/me"), is_new)
+      :right => (bo.call("DELETE", "/me", `{"password":"bo password"}`), true)
+      :in_json(sample) => {
+        value = json.encode(sample.tree())
+        reply = bo.call("DELETE", "/me", "\{\"password\":{value}}")
+        (reply, value == `"bo password"` or (value == "null" and is_new))
+      }
+      :in_form(text) => {
+        (bo.call("DELETE", "/me", "password={text.percent_encode()}", :form), text == "bo password")
+      }
+    }
+
+    if may_delete {
+      expect reply.status() == 204
+    } else {
+      expect refusal(reply) == (403, "bad_password")
+    }
+
+    expect bo.get("/deals").status() == if may_delete { 401 } else { 200 }
+  })
+}
