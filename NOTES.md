@@ -25,6 +25,7 @@
     listed in `effects`, those two are equal.
 14. What a proposed deal for a neighbor's turbine adds to their `net_gain_cents` is exactly what it
     takes from mine.
+15. A wrong password never deletes my account.
 
 ## Other rules
 - An owner's turbines shade each other too, so an owner can be in their own list of those to blame.
@@ -47,6 +48,8 @@
 - A day's sales are rounded down to a cent. Each hour's blame is within a watt-hour of exact.
 - An owner gets a report for each day on which they have a turbine or a running deal.
 - A report keeps the names that owners had that day, even if they've since left.
+- `DELETE /me` looks for a password only in the body's `password` field. Any value there but null
+  counts as one, even an empty text or a number.
 - Deleting an account removes its plots, turbines, deals, balance and reports within moments.
   Until Ana is off the plateau, joining as "ana" or "ANA" gets 409 `taken`. So does claiming a first
   plot, for someone whom an older version let join under her name.

@@ -140,7 +140,7 @@ speed in m/s.
 | Route | |
 |-|-|
 | `POST /join`, `POST /login` | Public. `{name, password}`. To join a game by invitation, add `invitation` |
-| `POST /logout`, `DELETE /me` | Deleting the account needs `{password}` ten minutes after logging in |
+| `POST /logout`, `DELETE /me` | Deleting the account needs `{password}` ten minutes after logging in. A wrong one gets 403 `bad_password` at any time |
 | `GET /plateau` | Public. The day, when it ends, its forecast, the standings and the open plots |
 | `GET /climate` | Public. The `winds` of a typical year, with the `hours` of each direction and 1 m/s band |
 | `GET /map.svg?from=NW&speed=8` | Public. A picture of the wakes, by default in the forecast's wind |
@@ -230,6 +230,11 @@ Two more things are proved:
   and uses up the one that it passes and no other. In an open game, it passes all and uses up none.
 - *Only tested:* reading the setting and the code that's sent, that `/join` makes that check as it
   saves the account, even in a race or a crash, and that no reply, log or saved file has a code.
+
+**Deleting an account,** proved:
+- Only `DELETE /me` does it, and a password that it has read always goes to the library's check,
+  however recent the login.
+- *Only tested:* that check, its limit on guesses, and reading the password from the request.
 
 **Privacy,** proved:
 - A stored report can only be read for the member that it's saved under, or by the rule that

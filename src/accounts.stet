@@ -1,5 +1,6 @@
 // Signing up, logging in and leaving.
 import error
+import json
 import settings
 import server/account
 import server/http { Anyone, NoLimit, Request, Response, SignedIn }
@@ -51,11 +52,21 @@ fn log_out(caller: SignedIn<Text>, request: Request) -> Response {
   members.log_out(request, caller, database)
 }
 
-// Ten minutes after logging in, a member has to send their password to do this.
-fn leave(caller: SignedIn<Text>, request: Request) -> Response {
+// A member needn't send their password in the first ten minutes after logging in.
+fn leave(caller: SignedIn<Text>, request: Request, body: http.Body) -> Response {
   // Any password that's sent is checked, which the library only does outside the grace.
   claim before members.delete_account(_, _, sent, _, grace) { sent is none or grace == 0s }
 
   password = account.password_if_sent(request)
-  members.delete_account(request, caller, password, database, password_grace: 600s)
+
+  // The library reads a value that isn't text, such as 5, as no password at all.
+  is_sent = password is not none or has_json_password(body)
+  password_grace = if is_sent { 0s } else { 600s }
+  members.delete_account(request, caller, password, database, password_grace)
+}
+
+// The body may also be empty, or a form.
+fn has_json_password(body: http.Body) -> Bool {
+  fields = json.parse(body.bytes) catch _ { return false }
+  fields.at("password").has_value()
 }

@@ -1571,3 +1571,19 @@ test "only the right password deletes an account, or none in a new session" (
     expect bo.get("/deals").status() == if may_delete { 401 } else { 200 }
   })
 }
+
+test "guesses at the password are slowed as much in a new session as in an old one" with scenarios {
+  age = each(0s, 1h)
+  with_server(() => {
+    (_, bo) = ana_and_bo()
+    wait(age)
+    started = Clock.now()
+    for guess in 1..=8 {
+      expect bo.call("DELETE", "/me", "password=guess+{guess}", :form).status() == 403
+    }
+
+    // After five, there's one every 1.5 s.
+    expect (Clock.now() - started).seconds() == 4
+    expect_bo_is_still_playing(bo)
+  })
+}
