@@ -31,7 +31,7 @@ fn build(owner: TestClient, x: Int, y: Int) -> Reply {
   owner.post("/turbines", json.object().put("x", x).put("y", y).finish())
 }
 
-// Offers 5 euros an hour for that turbine to turn aside, by default in a northwest wind.
+// Offers to have that turbine turn aside, by default in a northwest wind and for 5 euros an hour.
 fn offer(
   by: TestClient,
   turbine: Int,
@@ -39,12 +39,13 @@ fn offer(
   payer: Str? = none,
   yaw: Int = 20,
   from: Str = "NW",
+  cents_per_hour: Int = 500,
 ) -> Reply {
   terms = json.object()
     .put("turbine", turbine)
     .put("from", from)
     .object("setting", json.object().put("yaw", yaw))
-    .put("cents_per_hour", 500)
+    .put("cents_per_hour", cents_per_hour)
     .put("days", days)
   var body = json.object().object("terms", terms)
   if payer is some(name) { body = body.put("payer", name) }
@@ -1585,5 +1586,55 @@ test "guesses at the password are slowed as much in a new session as in an old o
     // After five, there's one every 1.5 s.
     expect (Clock.now() - started).seconds() == 4
     expect_bo_is_still_playing(bo)
+  })
+}
+
+// Offers that price for turbine 1 to turn aside in a northwest wind.
+fn bid(by: TestClient, cents: Int, days: Int = 30, yaw: Int = 20, payer: Str? = none) -> Reply {
+  offered = offer(by, 1, days, payer, yaw, cents_per_hour: cents)
+  expect offered.status() == 201
+  offered
+}
+
+fn show(by: TestClient, offered: Reply) -> Reply { by.get("/deals/{offered.text_at("id")}") }
+
+fn expect_ended(parties: [TestClient], offers: [Reply]) {
+  for party in parties {
+    for offered in offers {
+      expect show(party, offered).status() == 404 and accept(party, offered).status() == 404
+    }
+  }
+}
+
+test "accepting an offer ends the pair's others for that promise, for good" with scenarios {
+  with_short_days(() => {
+    (ana, bo) = ana_and_bo()
+    cy = sign_up("cy")
+    expect claim_plot(cy, "E5").status() == 201
+    passed_over = [bid(bo, 2_200, days: 365), bid(ana, 2_500, payer: "bo")]
+    (chosen, further, cys) = (bid(bo, 1_400, days: 1), bid(bo, 1_700, yaw: 25), bid(cy, 500))
+    expect accept(ana, chosen).status() == 200
+    expect_ended([ana, bo], passed_over)
+
+    kill()
+    start([])
+    expect_ended([ana, bo], passed_over)
+    wait(1m)
+    expect_ended([ana, bo], passed_over + [chosen])
+    for offered in [further, cys] { expect accept(ana, offered).status() == 200 }
+  })
+}
+
+test "an offer that's made while a deal runs stays open, to renew it" with scenarios {
+  with_short_days(() => {
+    (ana, bo) = ana_and_bo()
+    expect accept(ana, bid(bo, 1_400, days: 1)).status() == 200
+    (lower, higher) = (bid(bo, 1_000), bid(bo, 1_100))
+    expect refusal(accept(ana, higher)) == (409, "already_paid_for")
+    for offered in [lower, higher] { expect show(bo, offered).text_at("status") == "offered" }
+
+    wait(1m)
+    expect accept(ana, higher).status() == 200
+    expect_ended([ana, bo], [lower])
   })
 }
