@@ -65,8 +65,9 @@ pub data DealIndexes {
   // An offer counts toward its maker's limit, and a running deal toward both parties'.
   counts_for: store.Index<Text>,
 
-  // This has only the open offers.
+  // These have only the open offers.
   offered_by: store.Index<Text>,
+  offered_for: store.Index<Promise>,
 
   // These have only the deals that are running.
   last_day: store.Index<Int>,
@@ -79,7 +80,11 @@ pub DealIndexes is store.Indexes<Text, Deal> {
     @party.add(deal.payee)
     @turbine.add(deal.terms.turbine)
     @counts_for.add(deal.offered_by())
-    if deal.is_offer() { @offered_by.add(deal.offered_by()) }
+    if deal.is_offer() {
+      @offered_by.add(deal.offered_by())
+      @offered_for.add(deal.promise())
+    }
+
     if deal.last_day() is some(last_day) {
       @counts_for.add(deal.offered_to())
       @last_day.add(last_day)
@@ -357,6 +362,17 @@ pub State is saved_state.Stored {
     kept_deals_are_agreed =
       tx.keeps_rule("a deal is agreed by both parties, and then binds them", deals_are_agreed)
     proved require kept_deals_are_agreed
+
+    // Otherwise a price that the two had passed over could bind them once their deal has ended.
+    no_offers_left = deals.all_changes(before.deals, (_, was, now) => {
+      (some(offer), some(deal)) = (was, now) else return true
+      is_accepted = offer.is_offer() and not deal.is_offer()
+      not is_accepted or deals.count_by(it => it.offered_for, deal.promise()) == 0
+    })
+
+    kept_no_offers_left =
+      tx.keeps_rule("agreeing a deal ends the pair's other offers for that promise", no_offers_left)
+    proved require kept_no_offers_left
 
     // An owner who is over the limit from before it counted offers keeps what they have.
     within_limit = deals.all_changes(before.deals, (_, _, now) => {

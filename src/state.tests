@@ -140,10 +140,31 @@ test "either party may drop an offer, but a deal lasts until its days or its tur
   expect not is_allowed_from(running, "ann", state => state.turbines.remove(1))
 }
 
+test "agreeing a deal ends the pair's other offers for that promise" {
+  dearer = Terms { ..bos_offer.terms, cents_per_hour: 900, days: 365 }
+  var before = with_deal(bos_offer)
+  before.deals.put("rival", Deal {
+    ..bos_offer,
+    terms: dearer,
+    offered_by_payer: each(true, false),
+  })
+
+  before.deals.put("other", Deal { ..bos_offer, terms: Terms { ..dearer, from: :e } })
+  expect not is_allowed_from(before, "ann", state => state.deals.put("d", accepted))
+  expect is_allowed_from(before, "ann", state => {
+    state.deals.put("d", accepted)
+    state.deals.remove("rival")
+  })
+
+  expect is_allowed_from(with_deal(accepted), "bo", state => state.deals.put("renewal", bos_offer))
+}
+
 test "nobody gets more deals and offers than they may" {
   count = each(99, 100, 101)
   var before = example_state()
-  for i in 0..count { before.deals.put("{i}", bos_offer) }
+  before.deals.put("0", bos_offer)
+  other = Deal { ..bos_offer, terms: Terms { ..bos_offer.terms, from: :e } }
+  for i in 1..count { before.deals.put("{i}", other) }
   expect is_allowed_from(before, "bo", state => state.deals.put("new", bos_offer)) == (count == 99)
   expect is_allowed_from(before, "ann", state => state.deals.put("0", accepted))
 }
