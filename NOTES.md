@@ -4,6 +4,10 @@
 - Should a neighbor's `net_gain_cents` count their deals with other people? It doesn't, since that
   would give those deals away, against rule 7. So if Cy pays Ana to turn aside, and Bo's plan turns
   her back, the figures that Bo sees leave out what she'd stop getting and Cy would stop paying.
+- Should an upgrade end the offers that an older version left open when a deal was agreed? It
+  doesn't, so rule 16 only covers deals agreed since. No record says when a deal was accepted, so
+  those can't always be told from renewals. Each stays open until it's withdrawn or declined, or the
+  two agree another deal for its promise.
 
 ## What must always hold
 1. My turbine is never slowed by one that stands downwind of it, or level with it.
@@ -26,6 +30,8 @@
 14. What a proposed deal for a neighbor's turbine adds to their `net_gain_cents` is exactly what it
     takes from mine.
 15. A wrong password never deletes my account.
+16. Once we've agreed a deal, no other offer between us for that promise that was open then can ever
+    bind me.
 
 ## Other rules
 - An owner's turbines shade each other too, so an owner can be in their own list of those to blame.
@@ -53,8 +59,11 @@
 - Deleting an account removes its plots, turbines, deals, balance and reports within moments.
   Until Ana is off the plateau, joining as "ana" or "ANA" gets 409 `taken`. So does claiming a first
   plot, for someone whom an older version let join under her name.
-- An offer lasts until it's accepted, declined or withdrawn, or its turbine is taken down. A deal
-  or an offer that has ended gets 404, and the reports are its only record.
+- An offer lasts until it's accepted, declined or withdrawn, its turbine is taken down, or the two
+  agree another for its promise. A deal or an offer that has ended gets 404, and the reports are its
+  only record.
+- An accept that's refused ends no offers. An owner who is at their 100 can't accept, even if the
+  offers that it would end would make room.
 - A payer may be named in any spelling that logs them in. A name that looks like an email address is
   only a name, and doesn't show that the address is theirs.
 - An offer's payer has to own a plot when it's made. Its maker can't give up their last plot while

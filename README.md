@@ -131,6 +131,9 @@ Every field of a plan is optional, and the last four apply in this order.
   next day to be played, and can't be canceled, though it ends if the turbine is taken down or either
   party deletes their account. It pays for each hour in which that wind blew and the turbine really
   used exactly that setting.
+- **Offers.** Accepting one ends every other open offer with the same payer, turbine, direction and
+  setting, whichever of the two made it. One that's made while the deal runs stays open, and can be
+  accepted once the deal has ended. That's how a deal is renewed.
 
 ## Routes
 Send the token from `/join` or `/login` as `Authorization: Bearer TOKEN`, except to the routes marked
@@ -208,6 +211,8 @@ store, and that sign-in finds the right member.
 - A deal starts only when one party offers it and the other accepts it unchanged. It can't be
   altered. It ends just when its last day is played, its turbine is taken down, or a party's deleted
   account is cleared away.
+- When a deal starts, no other offer between its two parties for that promise stays open, and one
+  that has ended can't be accepted.
 - Nobody's running deals and the open offers that they've made grow past 100 together.
 - An offer is only made if its payer has land, and nobody gives up their last plot while an offer
   that they made is open.
@@ -219,6 +224,7 @@ store, and that sign-in finds the right member.
 - A used invitation stays used.
 - *Only tested:* counting an owner's deals and open offers. The rules on the limit of 100 and on the
   last plot take those counts on trust.
+- *Also only tested:* that accepting an offer leaves the two's offers for other promises open.
 
 Two more things are proved:
 - The reports that are saved come from playing the day on all the stored turbines and running deals.

@@ -121,6 +121,7 @@ fn accept(caller: SignedIn<Text>, request: Request, id: Str) -> Response {
   database.write(request, caller, (state, tx) => {
     deal = accepted_offer(state, tx.user_id, id)
     state.deals.put(id, deal)
+    state.remove_offers_like(deal)
     http.json_of(200, view(state, id, deal))
   })
 }

@@ -415,7 +415,8 @@ test "a deal is between two landowners, and is theirs alone" with scenarios {
     expect cy.get("/deals").int_at("deals.size") == 0
     expect refusal(accept(bo, first)) == (403, "own_offer")
     expect accept(ann, first).status() == 200
-    expect refusal(accept(ann, second)) == (409, "already_paid_for")
+    expect accept(ann, second).status() == 404
+    expect refusal(accept(ann, offer(bo, 1, days: 2))) == (409, "already_paid_for")
     expect refusal(bo.delete(path)) == (409, "already_accepted")
   })
 }
@@ -476,7 +477,7 @@ test "a payer still owes after giving up their turbines and land" with scenarios
 test "an owner has at most 100 running deals and open offers" with scenarios {
   with_server(() => {
     (ann, bo) = neighbors()
-    offers = List.filled_by(100, i => offer(bo, 1, yaw: i % 61 - 30))
+    offers = List.filled_by(100, i => nth_offer(bo, 1, i))
     expect refusal(offer(bo, 1)) == (409, "too_many_offers")
     for offered in offers[..61] { expect accept(ann, offered).status() == 200 }
 
@@ -1636,5 +1637,32 @@ test "an offer that's made while a deal runs stays open, to renew it" with scena
     wait(1m)
     expect accept(ana, higher).status() == 200
     expect_ended([ana, bo], [lower])
+  })
+}
+
+test "ended offers free their places, but only once the accept has passed" with scenarios {
+  with_server(() => {
+    (ana, bo) = ana_and_bo()
+    asks = List.filled_by(100, i => bid(ana, 2_000 + i, payer: "bo"))
+    bids = List.filled_by(100, i => bid(bo, 1_000 + i))
+    expect refusal(accept(ana, bids[0])) == (409, "too_many_deals")
+    for offered in asks + bids { expect show(ana, offered).status() == 200 }
+
+    expect ana.delete("/deals/{asks[0].text_at("id")}").status() == 204
+    expect accept(ana, bids[0]).status() == 200
+    for (owner, turbine) in [(ana, 2), (bo, 1)] {
+      for i in 0..99 { expect nth_offer(owner, turbine, i).status() == 201 }
+      expect refusal(offer(owner, turbine)) == (409, "too_many_offers")
+    }
+  })
+}
+
+test "when each accepts the other's offer at once, one runs and the other ends" with scenarios {
+  with_server(() => {
+    (ana, bo) = ana_and_bo()
+    accepts = [(ana, bid(bo, 1_400)), (bo, bid(ana, 2_500, payer: "bo"))]
+    statuses =
+      simulate(only: [], () => tasks.map_index(2, i => accept(accepts[i].0, accepts[i].1).status()))
+    expect statuses.sorted() == [200, 404] and bo.get("/deals").int_at("deals.size") == 1
   })
 }
