@@ -1666,3 +1666,52 @@ test "when each accepts the other's offer at once, one runs and the other ends" 
     expect statuses.sorted() == [200, 404] and bo.get("/deals").int_at("deals.size") == 1
   })
 }
+
+fn without(ids: [Text]) -> Text { "\"without_deals\":{json.encode(ids)}" }
+
+const renewal = proposal.replace("1400", "1000")
+
+test "a plan can leave out a running deal, to weigh what follows it" with scenarios {
+  with_short_days(() => {
+    (ana, bo) = ana_and_bo()
+    expect ana.put("/turbines/1/settings/NW", `{"yaw":20}`).status() == 200
+    deal = accept(ana, bid(bo, 1_400, days: 1))
+    id = deal.text_at("id")
+    expect gains(appraise(ana, [turn_back]))
+      == [("ana", 1_053_465, -923_335), ("bo", -3_138_801, -1_162_001)]
+
+    anas = appraise(ana, [turn_back, without([id])])
+    expect anas.status() == 200 and both_sides(anas, "receive_cents") == (0, 0)
+    expect gains(anas) == [("ana", 1_053_465, 1_053_465), ("bo", -3_138_801, -3_138_801)]
+    expect appraise(ana, [turn_back, without([id, id])]).body == anas.body
+
+    bos = appraise(bo, [renewal, without([id])])
+    expect gains(bos) == [("ana", 0, 1_412_000), ("bo", 0, -1_412_000)]
+    expect both_sides(bos, "pay_cents") == (0, 1_412_000)
+    expect show(bo, deal).text_at("status") == "running"
+
+    wait(1m)
+    expect appraise(ana, [turn_back]).body == anas.body and appraise(bo, [renewal]).body == bos.body
+  })
+}
+
+test "a plan can leave out up to 100 ids, each of the caller's own running deal" with scenarios {
+  with_server(() => {
+    (ana, bo) = ana_and_bo()
+    running = accept(ana, offer_to_turn(ana, bo)).text_at("id")
+    offered = bid(bo, 1_700, yaw: 25).text_at("id")
+    unknown = appraise(bo, [without(["nonsense"])])
+    expect refusal(unknown) == (409, "no_such_deal")
+    for refused in [
+      appraise(bo, [without([offered])]),
+      appraise(bo, [without([running, ""])]),
+      appraise(sign_up("cy"), [without([running])]),
+    ] {
+      expect refused.status() == 409 and refused.body == unknown.body
+    }
+
+    expect appraise(bo, [mix, without(List.filled(100, running))]).status() == 200
+    expect appraise(bo, [mix, without(List.filled(101, running))]).status() == 400
+    expect appraise(bo, [without([])]).body == appraise(bo, []).body
+  })
+}
