@@ -1149,8 +1149,8 @@ fn SomeTerms.from(self) -> Str {
   if @is_northwest { "NW" } else { "SE" }
 }
 
-fn SomeTerms.offer(self, by: TestClient) -> Reply {
-  offer(by, @turbine, yaw: if @is_turned { 20 } else { 0 }, from: @from())
+fn SomeTerms.offer(self, by: TestClient, days: Int) -> Reply {
+  offer(by, @turbine, days, yaw: if @is_turned { 20 } else { 0 }, from: @from())
 }
 
 fn SomeTerms.json(self) -> Text {
@@ -1162,10 +1162,16 @@ fn SomeTerms.json(self) -> Text {
 
 // `turbines` are these two owners'. Each offers to pay for the terms that name the other's, who
 // accepts unless it's a repeat.
-fn bargain(first: TestClient, second: TestClient, wanted: [SomeTerms], turbines: (Int, Int)) {
+fn bargain(
+  first: TestClient,
+  second: TestClient,
+  wanted: [SomeTerms],
+  turbines: (Int, Int),
+  days: Int = 1,
+) {
   for terms in wanted {
-    if terms.turbine == turbines.0 { _ = accept(first, terms.offer(second)) }
-    if terms.turbine == turbines.1 { _ = accept(second, terms.offer(first)) }
+    if terms.turbine == turbines.0 { _ = accept(first, terms.offer(second, days)) }
+    if terms.turbine == turbines.1 { _ = accept(second, terms.offer(first, days)) }
   }
 }
 
@@ -1713,5 +1719,37 @@ test "a plan can leave out up to 100 ids, each of the caller's own running deal"
     expect appraise(bo, [mix, without(List.filled(100, running))]).status() == 200
     expect appraise(bo, [mix, without(List.filled(101, running))]).status() == 400
     expect appraise(bo, [without([])]).body == appraise(bo, []).body
+  })
+}
+
+fn deal_ids(party: TestClient) -> List<Text> {
+  json.parse(party.get("/deals").body).at("deals").items().map(deal => deal.at("id").text())
+}
+
+test "leaving deals out gives the reply or refusal that comes once they've ended" (
+  ending: FewTerms,
+  lasting: FewTerms,
+  proposed: FewTerms,
+  is_removing: Bool,
+) with scenarios {
+  set_time_limit(120s)
+  with_short_days(() => {
+    (ana, bo) = ana_and_bo()
+    cy = third_neighbor()
+    bargain(ana, bo, ending, (1, 2))
+    bargain(ana, cy, ending, (1, 3))
+    left_out = without(deal_ids(ana))
+    bargain(ana, bo, lasting, (1, 2), days: 9)
+
+    winds = field("winds", [`{"from":"NW","speed":8}`, `{"from":"SE","speed":9}`])
+    change = if is_removing { `"remove":[1]` } else { turn }
+    plans = [proposed, ending, lasting, []].map(wanted => {
+      items = wanted.map(SomeTerms.json)
+      field("deals", items)
+    })
+
+    foreseen = plans.map(deals => appraise(ana, [winds, change, deals, left_out]).body)
+    wait(1m)
+    expect plans.map(deals => appraise(ana, [winds, change, deals]).body) == foreseen
   })
 }
