@@ -85,6 +85,8 @@
   of the plateau as it stood when the request came.
 - A plan's body may take 2 MiB, which holds a change to every turbine in every direction. If too
   many long appraisals are under way, or more than four of one caller's, the next may get 429.
+- Repeats count toward the 100 ids that `without_deals` may list. Its refusal comes before a plan's
+  other 409s, and is the same for an unknown id, an offer and other people's deal.
 - A turbine that a plan builds has no number, so the plan's changes and deals can't name it.
 - A plan's own claims don't open another ring, and removing a plot's turbines doesn't give it up.
   A plan makes nobody an owner, so it never gets `taken` for the caller's name.

@@ -85,6 +85,22 @@ falling by €10,535 and his rising by €31,388. `net_gain_cents` counts the pa
 she'd be €9,233 better off, and he €11,620. Both stay above 0 at any price from €8 to €22 an hour. At
 €14 he'd net €729,660, which is still less than the second site earns with no deal.
 
+To price a renewal, list the running deal in `without_deals`. The whole reply, `before` included, is
+then what it would be if that deal had already ended. Here `$DEAL` is the first game's, and Ana's
+table keeps its promise.
+
+```sh
+# If it lapses and Ana turns back, she gains 10,535 euros a year, and Bo loses 31,388.
+call $BO POST /appraisals '{"without_deals":["'$DEAL'"],"changes":[{"turbine":1,"from":"NW","setting":{"yaw":0}}]}'
+
+# If it's renewed at 10 euros an hour instead, she gains 14,120, and he loses as much.
+call $BO POST /appraisals '{"without_deals":["'$DEAL'"],
+  "deals":[{"turbine":1,"from":"NW","setting":{"yaw":20},"cents_per_hour":1000,"days":30}]}'
+```
+
+Both do better with the renewal, Ana by €3,585 and Bo by €17,268. He can offer it now, and she can
+accept once the deal has ended.
+
 An owner's `net_gain_cents` is their `gain_cents`, plus the change in what they receive, less the
 change in what they pay. It counts the same deals as `before` and `after`, which are **only yours.** A
 neighbor's deals with other people are secret, so they may have more to gain or lose than you're shown.
@@ -93,11 +109,12 @@ A deal that you propose for your own turbine names no payer, so it's taken from 
 An appraisal takes everyone's tables as they are now, and **neighbors may not keep them.** They may
 change a table, build or leave on any day, and even a deal doesn't force a setting.
 
-Every field of a plan is optional, and the last four apply in this order.
+Every field of a plan is optional, and the last five apply in this order.
 
 | Field | |
 |-|-|
 | `winds` | 1 to 500 of `{from, speed, hours}`, by default the climate. `hours` is 1 to 8,760, by default 1, so a report's `weather` can be sent as it is |
+| `without_deals` | Up to 100 ids of your running deals, to treat as ended. Repeats are ignored, and any other id gets 409 `no_such_deal` |
 | `remove` | The numbers of your turbines to take down. Their deals end |
 | `build` | New turbines as `{x, y, settings}`, on your plots or open ones, under the rules for claiming and building |
 | `changes` | `{turbine, from, setting}` for anyone's standing turbines. The last for a turbine and direction wins |
@@ -107,7 +124,7 @@ Every field of a plan is optional, and the last four apply in this order.
 |-|-|
 | `hours` | The winds' total |
 | `effects` | Each `owner` whose output would change or whose `net_gain_cents` isn't 0, even you if you have no land. It has `before_wh`, `after_wh`, `gain_cents` and `net_gain_cents`, and is ordered by `gain_cents`, greatest first, and then by name |
-| `before`, `after` | Your `output_wh`, `loss_wh`, `sales_cents`, `receive_cents`, `pay_cents` and `net_cents`. Running deals count on both sides and proposed ones after, for all the hours, whatever their days. Offers don't count |
+| `before`, `after` | Your `output_wh`, `loss_wh`, `sales_cents`, `receive_cents`, `pay_cents` and `net_cents`. Running deals that aren't left out count on both sides, and proposed ones after, for all the hours, whatever their days. Offers don't count |
 | `deals` | The `hours` and `cents` of each proposed deal |
 | `building_cents` | What the new turbines cost, which isn't in `net_cents` |
 
@@ -190,9 +207,9 @@ store, and that sign-in finds the right member.
 **Appraisals,** proved in the same way:
 - With the same weather, turbines and tables, an appraisal's output, loss and sales are those of a
   real day's report, with the plan or without it. Each deal has the same hours and cents in both.
-- `receive_cents` and `pay_cents` add up your running deals, and in `after` your proposed ones too.
-  A deal stops counting when the plan removes its turbine. `net_cents` is sales plus what you
-  receive, less what you pay.
+- `receive_cents` and `pay_cents` add up the running deals that are counted, and in `after` your
+  proposed ones too. A deal stops counting when the plan removes its turbine. `net_cents` is sales
+  plus what you receive, less what you pay.
 - `effects` lists just the owners whose output would change or whose `net_gain_cents` isn't 0, each
   with their own figures. Only your deals are counted, so a neighbor's real gain may differ.
 - Your own `net_gain_cents` is your `net_cents` after, less before. If you aren't listed, those two
@@ -202,7 +219,8 @@ store, and that sign-in finds the right member.
 - The compiler checks that the route saves nothing.
 - *Supposed:* that no two players share a name, since `effects` goes by name.
 - *Only tested:* that those sums are given the right things to work on: the plateau as it stands, your
-  running deals, and the plan's winds, removals, sites, changes and deals as you sent them.
+  running deals less those in `without_deals`, and the plan's winds, removals, sites, changes and
+  deals as you sent them.
 - *Also only tested:* a plan's refusals, `hours`, `building_cents`, the order of `effects`, and that
   nobody is listed twice.
 

@@ -1135,8 +1135,11 @@ test "an outsider's appraisal is the same whether or not others have that deal" 
     (offered, cy) = (offer_to_turn(ana, bo), sign_up("cy"))
     first = appraise(cy, [mix, proposal])
     expect first.status() == 200 and both_sides(first, "pay_cents") == (0, 16_800)
+    leaving_it_out = [mix, without([offered.text_at("id")])]
+    refused = appraise(cy, leaving_it_out)
     expect accept(ana, offered).status() == 200
     expect appraise(cy, [mix, proposal]).body == first.body
+    expect appraise(cy, leaving_it_out).body == refused.body
   })
 }
 

@@ -16,12 +16,14 @@ import ./wind { Direction }
 
 pub type Winds = List<Spell> where 1 <= it.size <= 500
 pub type Proposals = List<Terms> where it.size <= 100
+pub type DealIds = List<Text> where it.size <= 100
 
 pub data Site { x: Meters, y: Meters, settings: Map<Direction, Setting> = Map() }
 pub data Change { turbine: TurbineNumber, from: Direction, setting: Setting }
 
 pub data Plan {
   winds: Winds = climate.typical_year,
+  without_deals: DealIds = [],
   remove: List<TurbineNumber> = [],
   build: List<Site> = [],
   changes: List<Change> = [],
@@ -36,7 +38,7 @@ pub data Known {
   layout: Layout,
   plots: Plots,
   turbines_built: Int,
-  running: List<Deal>,
+  running: List<(Text, Deal)>,
 }
 
 pub fn Known.new(state: State, member: Str, name: Str) -> Known {
@@ -58,6 +60,7 @@ pub fn Known.new(state: State, member: Str, name: Str) -> Known {
 pub fn Plan.prospect(self, known: Known) -> Prospect {
   claim if succeeds { result.after.names == known.layout.names }
 
+  running = running_without(@without_deals, known)
   var after = known.layout
   for number in @remove {
     removed = after.turbines.swap_remove(number) else fail no_such_turbine()
@@ -69,17 +72,26 @@ pub fn Plan.prospect(self, known: Known) -> Prospect {
     turbine.settings[change.from] = change.setting
   }
 
-  check_proposals(@deals, after, known)
+  check_proposals(@deals, running, after, known.member)
 
   // New turbines have no numbers that a plan could name, so they're only added now.
   add_turbines(edit after, @build, known)
   Prospect {
     before: known.layout,
     after,
-    running: known.running,
+    running,
     proposed: @deals,
     building_cents: @build.size * building_cost_cents,
   }
+}
+
+// The member's deals that would still be running once these had ended.
+fn running_without(ended: [Text], known: Known) -> List<Deal> {
+  if not ended.all(wanted => known.running.any(((id, _)) => id == wanted)) {
+    fail error.conflict("You have no such running deal.", code: "no_such_deal")
+  }
+
+  known.running.filter(((id, _)) => not ended.has(id)).map(((_, deal)) => deal)
 }
 
 fn add_turbines(edit layout: Layout, sites: [Site], known: Known) {
@@ -105,12 +117,12 @@ fn add_turbines(edit layout: Layout, sites: [Site], known: Known) {
 }
 
 // Several neighbors may pay for one promise, so the member may be paid twice but never pay twice.
-fn check_proposals(proposed: [Terms], layout: Layout, known: Known) {
+fn check_proposals(proposed: [Terms], running: [Deal], layout: Layout, member: Str) {
   for at, terms in proposed {
     turbine = layout.turbines.get(terms.turbine) else fail no_such_turbine()
-    is_repeat = known.running.any(other => other.terms.is_same_promise(terms))
+    is_repeat = running.any(other => other.terms.is_same_promise(terms))
       or proposed[..at].any(other => other.is_same_promise(terms))
-    if is_repeat and turbine.owner != known.member {
+    if is_repeat and turbine.owner != member {
       fail error.conflict("You'd pay twice for that promise.", code: "already_paid_for")
     }
   }

@@ -285,10 +285,10 @@ pub fn State.deal_ids_of(self, member: Str) -> List<Text> {
   @deals.all_with_key(it => it.party, member).keys().sorted()
 }
 
-// Each running deal that this member pays or is paid for.
-pub fn State.running_deals_of(self, member: Str) -> List<Deal> {
-  own = @deal_ids_of(member).map(id => @deals.get(id) else panic("that deal was just found"))
-  own.filter(deal => not deal.is_offer())
+// Each running deal that this member pays or is paid for, with its id.
+pub fn State.running_deals_of(self, member: Str) -> List<(Text, Deal)> {
+  own = @deal_ids_of(member).map(id => (id, @deals.get(id) else panic("that deal was just found")))
+  own.filter(((_, deal)) => not deal.is_offer())
 }
 
 pub fn State.layout(self) -> Layout {

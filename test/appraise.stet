@@ -4,7 +4,9 @@ import json { Json }
 import settings
 import tasks
 import web
-import ./players { Plateau, Report, Standing, Yawed, compass, fill_plateau, owner_count, start }
+import ./players {
+  DealPage, Plateau, Report, Standing, Yawed, compass, fill_plateau, owner_count, start,
+}
 
 data Spell is Json { from: Text, speed: Int, hours: Int }
 data Change is Json { turbine: Int, from: Text, setting: Yawed }
@@ -104,6 +106,15 @@ fn appraise_the_largest_plan(api: web.Client) {
   }
 }
 
+// Each owner has as many deals as a plan may leave out.
+fn appraise_without_any_deals(api: web.Client) {
+  ids = api.get_json<DealPage>("/deals?limit=100").deals.map(deal => deal.id)
+  year = api.post_json<Appraisal>("/appraisals", json.object().put("without_deals", ids).finish())
+  if ids.size != 100 or year.before.receive_cents != 0 or year.before.pay_cents != 0 {
+    panic("a deal that was left out is counted")
+  }
+}
+
 fn next_day(api: web.Client) -> Int { api.get_json<Plateau>("/plateau").day }
 
 // A day ends every second, and at least half of those have to be played on time.
@@ -142,6 +153,7 @@ fn main() {
 
   for api in owners[..4] { check_appraisal_of_day(api, day) }
   appraise_the_largest_plan(owners[0])
+  appraise_without_any_deals(owners[0])
   appraise_as_days_pass(owners[0])
   for i, api in owners { check_each_day_paid_once(api, "owner{i}") }
   _ = exec.stop(server, :term, 10s)

@@ -14,6 +14,7 @@ pub data Standing is Json { owner: Text, balance_cents: Int }
 pub data Plateau is Json { day: Int, standings: List<Standing>, open_plots: List<Text> }
 data Built is Json { number: Int }
 pub data Offered is Json { id: Text }
+pub data DealPage is Json { deals: List<Offered> }
 pub data Yawed is Json { yaw: Int }
 pub data Share is Json { wh: Int }
 pub data Payment is Json { cents: Int }

@@ -13,14 +13,13 @@ import tasks
 import unix
 import web
 import ./players {
-  Offered, Plateau, Report, Yawed, claim_a_plot, deals_paid_by_each, develop_a_plot, fill_plateau,
+  DealPage, Plateau, Report, Yawed, claim_a_plot, deals_paid_by_each, develop_a_plot, fill_plateau,
   offer, owner_count, sign_up, start,
 }
 
 const plot_count = 144
 const invitation_count = 7_700  // About as many as Linux lets one setting hold.
 
-data DealPage is Json { deals: List<Offered> }
 data Change is Json { turbine: Int, setting: Yawed }
 
 fn nth_code(n: Int) -> Text { "valdecierzo-{n.zero_pad(4)}" }
