@@ -62,7 +62,7 @@ fn balance(name: Str) -> Int {
     if standing.at("owner").text() == name { return standing.at("balance_cents").int() }
   }
 
-  panic("that owner has no land")
+  panic("that owner isn't in the standings")
 }
 
 fn refusal(reply: Reply) -> (Int, Text) { (reply.status(), reply.text_at("error")) }
@@ -1754,5 +1754,41 @@ test "leaving deals out gives the reply or refusal that comes once they've ended
     foreseen = plans.map(deals => appraise(ana, [winds, change, deals, left_out]).body)
     wait(1m)
     expect plans.map(deals => appraise(ana, [winds, change, deals]).body) == foreseen
+  })
+}
+
+fn give_up_everything(bo: TestClient) {
+  expect bo.delete("/turbines/2").status() == 204 and bo.delete("/plots/G6").status() == 204
+}
+
+test "an owner with no land stays in the standings unless their balance is 0" with scenarios {
+  with_server(() => {
+    (_, bo) = ana_and_bo()
+    give_up_everything(bo)
+    cy = sign_up("cy")
+    expect claim_plot(cy, "E5").status() == 201 and cy.delete("/plots/E5").status() == 204
+    anas = `{"owner":"ana","balance_cents":-300000,"plots":["F7"]}`
+    bos = `{"owner":"bo","balance_cents":-300000,"plots":[]}`
+    expect standings() == "[{anas},{bos}]"
+
+    expect bo.delete("/me").status() == 204
+    wait(1m)
+    expect standings() == "[{anas}]"
+  })
+}
+
+test "a payer with no land sees their balance follow their reports" with scenarios {
+  with_short_days(() => {
+    (ana, bo) = ana_and_bo()
+    expect accept(ana, offer_to_turn(ana, bo)).status() == 200
+    give_up_everything(bo)
+    var cents = -300_000
+    for played in 1..=3 {
+      wait(1m)
+      cents += bo.get("/reports/{played}").int_at("summary.net_cents")
+      expect balance("bo") == cents
+    }
+
+    expect cents < -300_000
   })
 }
