@@ -44,8 +44,8 @@
 - An `INVITATIONS` of nothing but spaces stops the service from starting, and doesn't open the game.
 - A join that lacks a good code gets `needs_invitation` even if its name is taken, and so does one
   whose `invitation` isn't text. A player whose join's reply was lost should log in instead.
-- Each account that ever held a plot makes the map, trials and appraisals a little slower, until
-  it's deleted.
+- Each account that ever held a plot makes the standings, the map, trials and appraisals a little
+  slower, until it's deleted.
 - A balance may be negative, and nothing is refused for lack of money. It stays with an owner who
   gives up all their land, and so do the deals that they pay for.
 - If enough plots are given up, the outer ring closes to new claims again. Its owners keep theirs.

@@ -161,7 +161,7 @@ speed in m/s.
 |-|-|
 | `POST /join`, `POST /login` | Public. `{name, password}`. To join a game by invitation, add `invitation` |
 | `POST /logout`, `DELETE /me` | Deleting the account needs `{password}` ten minutes after logging in. A wrong one gets 403 `bad_password` at any time |
-| `GET /plateau` | Public. The day, when it ends, its forecast, the standings and the open plots |
+| `GET /plateau` | Public. The day, when it ends, its forecast, the standings and the open plots. The standings list each owner who has land or whose balance isn't 0, richest first |
 | `GET /climate` | Public. The `winds` of a typical year, with the `hours` of each direction and 1 m/s band |
 | `GET /map.svg?from=NW&speed=8` | Public. A picture of the wakes, by default in the forecast's wind |
 | `POST /plots`, `DELETE /plots/:plot` | Claim `{plot}`, or give up an empty one. Withdraw your offers before giving up your last |
@@ -280,7 +280,7 @@ Two more things are proved:
 
 **Only tested:**
 - The wake model's numbers, a rotor's output at each speed, the compass, the weather, looking up a
-  table's row, the map, and the other rules for land and building.
+  table's row, the map, the standings, and the other rules for land and building.
 - That other valid requests are accepted, and that an offer, a site or a table is saved as it was
   sent.
 - That a departed owner's name, in capitals or not, is refused until they're removed, and then free.

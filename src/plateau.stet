@@ -34,11 +34,15 @@ fn show_plateau(_: Anyone, request: Request) -> PlateauView {
   })
 }
 
-// Those who own land, richest first.
+// Those who own land or whose balance isn't 0, richest first.
 fn standings(state: State) -> List<Standing> {
   var plots_by_owner = Map<Text, List<Plot>>()
   for row in state.plots.all() {
     plots_by_owner.get_or_insert(row.value(), []).push(row.key())
+  }
+
+  for row in state.owners.all() {
+    if row.value().balance_cents != 0 { _ = plots_by_owner.get_or_insert(row.key(), []) }
   }
 
   unsorted = plots_by_owner.map((id, plots) => {
