@@ -1,9 +1,6 @@
 # Notes
 
 ## Open questions about the spec
-- Should a neighbor's `net_gain_cents` count their deals with other people? It doesn't, since that
-  would give those deals away, against rule 7. So if Cy pays Ana to turn aside, and Bo's plan turns
-  her back, the figures that Bo sees leave out what she'd stop getting and Cy would stop paying.
 - Should an upgrade end the offers that an older version left open when a deal was agreed? It
   doesn't, so rule 16 only covers deals agreed since. No record says when a deal was accepted, so
   those can't always be told from renewals. Each stays open until it's withdrawn or declined, or the
@@ -81,8 +78,8 @@
   number is skipped.
 - The climate is always the same 8,760 hours. Each direction's and each band's total is within 20
   hours of the weather's long-run average.
-- On a full plateau, a year's appraisal answers within 5 seconds, and days are played meanwhile. It's
-  of the plateau as it stood when the request came.
+- On a full plateau, a year's appraisal that's asked alone answers within 5 seconds, and days are
+  played meanwhile. Many at once take longer. Each is of the plateau as it stood when it was asked.
 - A plan's body may take 2 MiB, which holds a change to every turbine in every direction. If too
   many long appraisals are under way, or more than four of one caller's, the next may get 429.
 - Repeats count toward the 100 ids that `without_deals` may list. Its refusal comes before a plan's

@@ -11,14 +11,15 @@ and may gain a neighbor a lot, so owners bargain over who turns aside. The riche
 
 | Setting | Default | |
 |-|-|-|
-| `DAY_LENGTH` | `24h` | How often a day is played, in whole seconds from `1s` to `24h`. By default that's at midnight UTC |
+| `DAY_LENGTH` | `24h` | How often a day is played, in whole seconds from `1s` to `24h`. By default that's at midnight UTC. A new length applies to the current day, which may then end at once |
 | `INVITATIONS` | | The codes that let players join. If it's unset or empty, anyone may |
 | `HOST`, `PORT` | `127.0.0.1`, `8080` | Where it listens |
 | `DATA` | `data` | The folder for its data. Reports are kept for good, at 0.6 to 5 MB a day on a full plateau |
 
 ## A game by invitation
-An open game can be won by spare accounts, which pay their maker and are deleted with their debt. To
-prevent that, make one code for each player, and list them all with commas between them:
+An open game can be won by spare accounts, which pay their maker and are deleted with their debt. They
+can also take all the land, for free and for good. To prevent both, make one code for each player,
+and list them all with commas between them:
 
 ```sh
 for player in 1 2 3; do openssl rand -hex 16; done > ~/codes.txt
@@ -103,8 +104,9 @@ accept once the deal has ended.
 
 An owner's `net_gain_cents` is their `gain_cents`, plus the change in what they receive, less the
 change in what they pay. It counts the same deals as `before` and `after`, which are **only yours.** A
-neighbor's deals with other people are secret, so they may have more to gain or lose than you're shown.
-A deal that you propose for your own turbine names no payer, so it's taken from nobody's figure.
+neighbor's deals with other people are secret, so their figure can be far off, and can even have the
+wrong sign. If Cy pays Ana to turn aside, Bo is shown that she'd gain by turning back, when she may
+lose. A deal that you propose for your own turbine names no payer, so it's taken from nobody's figure.
 
 An appraisal takes everyone's tables as they are now, and **neighbors may not keep them.** They may
 change a table, build or leave on any day, and even a deal doesn't force a setting.
@@ -178,6 +180,7 @@ speed in m/s.
 | `GET /reports/:day` | The same for one day, with the weather and each turbine's hours, numbered from 0 |
 
 `GET /deals` and `GET /reports` take `limit` (up to 100), and `from`, which is the last page's `next`.
+That's all that `from` is for. It isn't a day's number, and a made-up one isn't refused.
 
 ## What's proved, and what isn't
 The proofs are about calls that return, so they don't rule out a panic. They trust the library's
