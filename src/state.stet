@@ -216,29 +216,13 @@ fn State.remove_plots_of(edit self, owner: Str) {
   }
 }
 
-// Nobody has more deals and offers toward their limit than they had.
-pub spec fn no_count_grew(before: State, after: State) -> Bool {
-  every member: Text {
-    after.deals.rows_with(it => it.counts_for, member).size()
-      <= before.deals.rows_with(it => it.counts_for, member).size()
-  }
-}
-
 pub fn State.remove_deals(edit self, ids: [Text]) {
   claim identical(self, State { ..old self, deals: @deals })
-  claim no_count_grew(old self, self)
   claim every id: Text {
     @deals.row(id) == if ids.has(id) { none } else { (old @deals).row(id) }
   }
 
-  for done, id in ids {
-    invariant no_count_grew(old self, self)
-    invariant every each: Text {
-      @deals.row(each) == if ids[..done].has(each) { none } else { (old @deals).row(each) }
-    }
-
-    @deals.remove(id)
-  }
+  for id in ids { @deals.remove(id) }
 }
 
 // Ends the pair's open offers for this deal's promise, whichever of them made those, and at any
@@ -256,7 +240,23 @@ pub fn State.remove_offers_like(edit self, deal: Deal) {
     @deals.row(id) == if is_gone { none } else { (old @deals).row(id) }
   }
 
-  @remove_deals(@deals.all_with_key(it => it.offered_for, deal.promise()).keys())
+  ids = @deals.all_with_key(it => it.offered_for, deal.promise()).keys()
+  for done, id in ids {
+    invariant no_count_grew(old self, self)
+    invariant every each: Text {
+      @deals.row(each) == if ids[..done].has(each) { none } else { (old @deals).row(each) }
+    }
+
+    @deals.remove(id)
+  }
+}
+
+// Nobody has more deals and offers toward their limit than they had.
+spec fn no_count_grew(before: State, after: State) -> Bool {
+  every member: Text {
+    after.deals.rows_with(it => it.counts_for, member).size()
+      <= before.deals.rows_with(it => it.counts_for, member).size()
+  }
 }
 
 // Those that end soonest come first.
