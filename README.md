@@ -17,9 +17,9 @@ and may gain a neighbor a lot, so owners bargain over who turns aside. The riche
 | `DATA` | `data` | The folder for its data. Reports are kept for good, at 0.6 to 5 MB a day on a full plateau |
 
 ## A game by invitation
-An open game can be won by spare accounts, which pay their maker and are deleted with their debt. They
-can also take all the land, for free and for good. To prevent both, make one code for each player,
-and list them all with commas between them:
+An open game can be won by spare accounts, which pay their maker and are deleted with their debt.
+They can also take all the land, for free and for good. To prevent both, make one code for each
+player, and list them all with commas between them:
 
 ```sh
 for player in 1 2 3; do openssl rand -hex 16; done > ~/codes.txt
@@ -106,7 +106,8 @@ An owner's `net_gain_cents` is their `gain_cents`, plus the change in what they 
 change in what they pay. It counts the same deals as `before` and `after`, which are **only yours.** A
 neighbor's deals with other people are secret, so their figure can be far off, and can even have the
 wrong sign. If Cy pays Ana to turn aside, Bo is shown that she'd gain by turning back, when she may
-lose. A deal that you propose for your own turbine names no payer, so it's taken from nobody's figure.
+lose. A deal that you propose for your own turbine names no payer, so it's taken from nobody's
+figure.
 
 An appraisal takes everyone's tables as they are now, and **neighbors may not keep them.** They may
 change a table, build or leave on any day, and even a deal doesn't force a setting.
@@ -245,7 +246,7 @@ store, and that sign-in finds the right member.
 - A used invitation stays used.
 - *Only tested:* counting an owner's deals and open offers. The rules on the limit of 100 and on the
   last plot take those counts on trust.
-- *Also only tested:* that accepting an offer leaves the two's offers for other promises open.
+- *Also only tested:* that accepting an offer leaves offers for other promises, or other payers, open.
 
 Two more things are proved:
 - The reports that are saved come from playing the day on all the stored turbines and running deals.
@@ -259,9 +260,10 @@ Two more things are proved:
   saves the account, even in a race or a crash, and that no reply, log or saved file has a code.
 
 **Deleting an account,** proved:
-- Only `DELETE /me` does it, and a password that it has read always goes to the library's check,
-  however recent the login.
-- *Only tested:* that check, its limit on guesses, and reading the password from the request.
+- Only `DELETE /me` does it. If it finds a password in the request, it has the library ask for the
+  right one, however recent the login.
+- *Only tested:* the library's check, its limit on guesses, finding the password, and refusing one
+  that isn't text.
 
 **Privacy,** proved:
 - A stored report can only be read for the member that it's saved under, or by the rule that

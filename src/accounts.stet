@@ -55,7 +55,9 @@ fn log_out(caller: SignedIn<Text>, request: Request) -> Response {
 // A member needn't send their password in the first ten minutes after logging in.
 fn leave(caller: SignedIn<Text>, request: Request, body: http.Body) -> Response {
   // Any password that's sent is checked, which the library only does outside the grace.
-  claim before members.delete_account(_, _, sent, _, grace) { sent is none or grace == 0s }
+  claim before members.delete_account(_, _, sent, _, grace) {
+    grace == 0s or (sent is none and last account.password_if_sent returned none)
+  }
 
   password = account.password_if_sent(request)
 
