@@ -295,6 +295,7 @@ Two more things are proved:
 - That the climate is within 20 hours of 500 years of drawn weather, for each direction and band.
 - Appraisals on that plateau, while days are played and paid. By hand, a year takes about a second,
   and the largest plan 1.5. The script runs a slower development build, and allows a year 15.
-- Taking down a turbine that has 14,300 offers, which is as many as the land allows.
+- Accepting an offer for a turbine that has 14,300 from its neighbors, which is as many as the land
+  allows, and then taking it down. That's slow/offers.stet, which is run by hand.
 
 NOTES.md has the open questions and the finer rules.

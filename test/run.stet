@@ -1,7 +1,6 @@
 // Runs the built server on a full plateau: 48 owners, 432 turbines with full tables, and as many
 // deals as they may have. It kills the server, has it play some days, and checks that they add up.
-// Then everyone leaves, and new owners, who need invitations, give one turbine as many offers as
-// the land allows.
+// Then everyone leaves, and new owners join by the first and the last of many invitations.
 //
 // It runs in an empty folder, with the program's path in PROGRAM, a free port in PORT, and its
 // address in URL.
@@ -13,11 +12,10 @@ import tasks
 import unix
 import web
 import ./players {
-  DealPage, Plateau, Report, Yawed, claim_a_plot, deals_paid_by_each, develop_a_plot, fill_plateau,
-  offer, owner_count, sign_up, start,
+  Plateau, Report, Yawed, deals_paid_by_each, develop_a_plot, fill_plateau, owner_count, sign_up,
+  start,
 }
 
-const plot_count = 144
 const invitation_count = 7_700  // About as many as Linux lets one setting hold.
 
 data Change is Json { turbine: Int, setting: Yawed }
@@ -64,20 +62,6 @@ fn leave(url: Url, owners: [web.Client]) {
   }
 }
 
-// Every other plot's owner makes 100 offers for the next turbine, which can still be taken down.
-fn bury_a_turbine_in_offers(url: Url) {
-  (payee, turbine) = (sign_up(url, "payee", nth_code(0)), owner_count * 9 + 1)
-  develop_a_plot(payee)
-  for i in 1..plot_count {
-    payer = sign_up(url, "payer{i}", nth_code(invitation_count - i))
-    _ = claim_a_plot(payer)
-    for cents in 1..=100 { _ = offer(payer, turbine, "NW", cents) }
-  }
-
-  _ = payee.request("/turbines/{turbine}", web.Request { method: "DELETE" })
-  if not payee.get_json<DealPage>("/deals").deals.is_empty() { panic("an offer is left") }
-}
-
 fn main() {
   url = settings.url("URL") else panic("URL isn't set")
   var server = start("24h", "")
@@ -96,7 +80,7 @@ fn main() {
   check_day(owners, day + 1)
   read_everything(owners[owner_count - 1])
   leave(url, owners)
-  bury_a_turbine_in_offers(url)
+  for n in [0, invitation_count - 1] { develop_a_plot(sign_up(url, "invited{n}", nth_code(n))) }
 
   // On Windows, :term is a kill.
   stopped = exec.stop(server, :term, 10s)
