@@ -1725,8 +1725,11 @@ test "a plan can leave out up to 100 ids, each of the caller's own running deal"
   })
 }
 
-fn deal_ids(party: TestClient) -> List<Text> {
-  json.parse(party.get("/deals").body).at("deals").items().map(deal => deal.at("id").text())
+fn running_ids(party: TestClient) -> List<Text> {
+  page = json.parse(party.get("/deals").body)
+  page.at("deals").items().filter_map(deal => {
+    if deal.at("status").text() == "running" { deal.at("id").text() } else { none }
+  })
 }
 
 test "leaving deals out gives the reply or refusal that comes once they've ended" (
@@ -1741,7 +1744,7 @@ test "leaving deals out gives the reply or refusal that comes once they've ended
     cy = third_neighbor()
     bargain(ana, bo, ending, (1, 2))
     bargain(ana, cy, ending, (1, 3))
-    left_out = without(deal_ids(ana))
+    left_out = without(running_ids(ana))
     bargain(ana, bo, lasting, (1, 2), days: 9)
 
     winds = field("winds", [`{"from":"NW","speed":8}`, `{"from":"SE","speed":9}`])
