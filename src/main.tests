@@ -136,87 +136,6 @@ test "an old session needs the password to delete the account" with scenarios {
   })
 }
 
-test "an owner claims up to three free, open plots, and keeps them through a crash" with scenarios {
-  with_server(() => {
-    (ann, bo) = (sign_up("ann"), sign_up("bo"))
-    expect refusal(claim_plot(ann, "A1")) == (409, "not_open")
-    expect claim_plot(ann, "Z9").status() == 400
-    for plot in ["E5", "F6", "H8"] { expect claim_plot(ann, plot).status() == 201 }
-    expect refusal(claim_plot(ann, "G6")) == (409, "too_many_plots")
-
-    kill()
-    start([])
-    expect refusal(claim_plot(bo, "F6")) == (409, "plot_taken")
-  })
-}
-
-test "when two owners claim one plot at once, only one gets it" with scenarios {
-  with_server(() => {
-    owners = [sign_up("ann"), sign_up("bo")]
-    statuses =
-      simulate(only: [], () => tasks.map_index(2, i => claim_plot(owners[i], "F6").status()))
-    expect statuses.has(201) and statuses.has(409)
-  })
-}
-
-test "a plot is free again once its owner gives it up or leaves" with scenarios {
-  with_server(() => {
-    (ann, bo) = (sign_up("ann"), sign_up("bo"))
-    for plot in ["F6", "G6"] { _ = claim_plot(ann, plot) }
-    plateau = anonymous().get("/plateau")
-    expect plateau.json_at("standings") == `[{"owner":"ann","balance_cents":0,"plots":["F6","G6"]}]`
-    expect plateau.int_at("open_plots.size") == 14
-
-    expect refusal(bo.delete("/plots/F6")) == (403, "not_your_plot")
-    expect ann.delete("/plots/F6").status() == 204
-    expect claim_plot(bo, "F6").status() == 201
-
-    expect ann.delete("/me").status() == 204
-    wait(1m)
-    expect claim_plot(bo, "G6").status() == 201
-    expect anonymous().get("/plateau").int_at("standings.size") == 1
-  })
-}
-
-test "an owner pays to build on their own land, and may take a turbine down" with scenarios {
-  with_server(() => {
-    (ann, bo) = (sign_up("ann"), sign_up("bo"))
-    _ = claim_plot(ann, "F6")
-    expect refusal(build(bo, 4_400, 4_400)) == (403, "not_your_plot")
-    expect refusal(build(ann, 4_010, 4_400)) == (409, "too_near_edge")
-    expect build(ann, 9_600, 4_400).status() == 400
-    expect build(ann, 4_400, 4_400).int_at("number") == 1
-    expect refusal(build(ann, 4_500, 4_400)) == (409, "too_near_turbine")
-    expect balance("ann") == -300_000
-    expect anonymous().get("/turbines").json_at("turbines")
-      == `[{"number":1,"owner":"ann","plot":"F6","x":4400,"y":4400,"settings":{}}]`
-
-    expect refusal(ann.delete("/plots/F6")) == (409, "plot_in_use")
-    expect refusal(bo.delete("/turbines/1")) == (403, "not_your_turbine")
-    expect ann.delete("/turbines/1").status() == 204
-    expect ann.get("/turbines/1").status() == 404
-    expect build(ann, 4_400, 4_400).int_at("number") == 2
-  })
-}
-
-test "an owner sets a turbine's whole table, or one direction of it" with scenarios {
-  with_server(() => {
-    (ann, bo) = (sign_up("ann"), sign_up("bo"))
-    _ = claim_plot(ann, "F6")
-    _ = build(ann, 4_400, 4_400)
-    expect ann.put("/turbines/1/settings", `{"settings":{"W":{"yaw":20}}}`).status() == 200
-    expect ann.put("/turbines/1/settings/NNE", `{"power":0}`).status() == 200
-    expect bo.get("/turbines/1").json_at("settings")
-      == `{"W":{"yaw":20,"power":100},"NNE":{"yaw":0,"power":0}}`
-
-    expect bo.put("/turbines/1/settings/W", `{"yaw":5}`).status() == 403
-    expect bo.put("/turbines/1/settings", `{"settings":{}}`).status() == 403
-    expect ann.put("/turbines/1/settings/W", `{"yaw":31}`).status() == 400
-    expect ann.put("/turbines/1/settings", `{"settings":{"UP":{}}}`).status() == 400
-    expect ann.put("/turbines/1/settings", `{"settings":{}}`).json_at("settings") == `{}`
-  })
-}
-
 // Ann's turbine 1 is 560 m northwest of Bo's turbine 2, and the first day's forecast is northwest.
 fn neighbors() -> (TestClient, TestClient) {
   (ann, bo) = (sign_up("ann"), sign_up("bo"))
@@ -1762,22 +1681,6 @@ test "leaving deals out gives the reply or refusal that comes once they've ended
 
 fn give_up_everything(bo: TestClient) {
   expect bo.delete("/turbines/2").status() == 204 and bo.delete("/plots/G6").status() == 204
-}
-
-test "an owner with no land stays in the standings unless their balance is 0" with scenarios {
-  with_server(() => {
-    (_, bo) = ana_and_bo()
-    give_up_everything(bo)
-    cy = sign_up("cy")
-    expect claim_plot(cy, "E5").status() == 201 and cy.delete("/plots/E5").status() == 204
-    anas = `{"owner":"ana","balance_cents":-300000,"plots":["F7"]}`
-    bos = `{"owner":"bo","balance_cents":-300000,"plots":[]}`
-    expect standings() == "[{anas},{bos}]"
-
-    expect bo.delete("/me").status() == 204
-    wait(1m)
-    expect standings() == "[{anas}]"
-  })
 }
 
 test "a payer with no land sees their balance follow their reports" with scenarios {

@@ -1,0 +1,80 @@
+// What the scenes share. A scene runs the real server on a simulated network, disk and clock.
+//
+// A helper that returns a Reply just sends one request. The others expect theirs to succeed.
+import json
+import server/scenarios { Reply, TestClient, anonymous, as_user }
+import ../main
+
+pub fn with_server(scene: fn()) { scenarios.run(main.main, scene) }
+
+pub fn with_short_days(scene: fn()) { scenarios.run(main.main, settings: ["DAY_LENGTH=1m"], scene) }
+
+pub fn refusal(reply: Reply) -> (Int, Text) { (reply.status(), reply.text_at("error")) }
+
+// Accounts
+
+pub fn password_of(name: Str) -> Text { "{name} password" }
+
+pub fn join(name: Str, invitation: Str? = none, password: Str? = none) -> Reply {
+  var body = json.object().put("name", name).put("password", password else password_of(name))
+  if invitation is some(code) { body = body.put("invitation", code) }
+  anonymous().post("/join", body.finish())
+}
+
+pub fn sign_up(name: Str, invitation: Str? = none) -> TestClient {
+  reply = join(name, invitation)
+  expect reply.status() == 200
+  as_user(name).with_login(reply)
+}
+
+pub fn delete_account(owner: TestClient, password: Str? = none) -> Reply {
+  sent = password else return owner.delete("/me")
+  owner.call("DELETE", "/me", json.object().put("password", sent).finish())
+}
+
+// Land and turbines
+
+pub fn claim_plot(owner: TestClient, plot: Str) -> Reply {
+  owner.post("/plots", json.object().put("plot", plot).finish())
+}
+
+pub fn give_up_plot(owner: TestClient, plot: Str) -> Reply { owner.delete("/plots/{plot}") }
+
+pub fn build(owner: TestClient, x: Int, y: Int) -> Reply {
+  owner.post("/turbines", json.object().put("x", x).put("y", y).finish())
+}
+
+pub fn take_down(owner: TestClient, turbine: Int) -> Reply { owner.delete("/turbines/{turbine}") }
+
+pub fn standings() -> Text { anonymous().get("/plateau").json_at("standings") }
+
+pub fn balance(name: Str) -> Int {
+  plateau = json.parse(anonymous().get("/plateau").body)
+  for standing in plateau.at("standings").items() {
+    if standing.at("owner").text() == name { return standing.at("balance_cents").int() }
+  }
+
+  panic("that owner isn't in the standings")
+}
+
+// The players
+
+pub fn owner_of_plot(name: Str, plot: Str) -> TestClient {
+  owner = sign_up(name)
+  expect claim_plot(owner, plot).status() == 201
+  owner
+}
+
+pub fn owner_of_turbine(name: Str, plot: Str, x: Int, y: Int) -> TestClient {
+  owner = owner_of_plot(name, plot)
+  expect build(owner, x, y).status() == 201
+  owner
+}
+
+pub fn ana_alone() -> TestClient { owner_of_turbine("ana", "F7", 4_600, 5_000) }
+
+// Ana's turbine 1 is northwest of Bo's turbine 2, and a little to one side. The first day's
+// forecast is northwest.
+pub fn ana_and_bo() -> (TestClient, TestClient) {
+  (ana_alone(), owner_of_turbine("bo", "G6", 5_040, 4_620))
+}
