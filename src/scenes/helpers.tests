@@ -9,6 +9,13 @@ pub fn with_server(scene: fn()) { scenarios.run(main.main, scene) }
 
 pub fn with_short_days(scene: fn()) { scenarios.run(main.main, settings: ["DAY_LENGTH=1m"], scene) }
 
+pub const code_a = "cierzo-0000-0000-aaaa"
+pub const code_b = "cierzo-0000-0000-bbbb"
+
+pub fn with_invitations(scene: fn()) {
+  scenarios.run(main.main, settings: ["INVITATIONS={code_a},{code_b}"], scene)
+}
+
 pub fn refusal(reply: Reply) -> (Int, Text) { (reply.status(), reply.text_at("error")) }
 
 // Accounts
@@ -25,6 +32,17 @@ pub fn sign_up(name: Str, invitation: Str? = none) -> TestClient {
   reply = join(name, invitation)
   expect reply.status() == 200
   as_user(name).with_login(reply)
+}
+
+pub fn log_in(name: Str, spelled_as: Str? = none) -> Reply {
+  body = json.object().put("name", spelled_as else name).put("password", password_of(name))
+  anonymous().post("/login", body.finish())
+}
+
+pub fn can_log_in(name: Str) -> Bool {
+  status = log_in(name).status()
+  expect status is 200 | 401
+  status == 200
 }
 
 pub fn delete_account(owner: TestClient, password: Str? = none) -> Reply {
