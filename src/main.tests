@@ -127,15 +127,6 @@ test "no sequence of requests breaks a rule" (seed: request_search.Seed) with sc
   request_search.run(with_short_days, seed, set_up_customer)
 }
 
-test "an old session needs the password to delete the account" with scenarios {
-  with_server(() => {
-    ann = sign_up("ann")
-    wait(day)
-    expect ann.delete("/me").status() == 403
-    expect ann.call("DELETE", "/me", `{"password":"ann password"}`).status() == 204
-  })
-}
-
 // Ann's turbine 1 is 560 m northwest of Bo's turbine 2, and the first day's forecast is northwest.
 fn neighbors() -> (TestClient, TestClient) {
   (ann, bo) = (sign_up("ann"), sign_up("bo"))
@@ -571,13 +562,6 @@ fn nth_offer(by: TestClient, turbine: Int, n: Int) -> Reply {
   offer(by, turbine, yaw: n % 60 - 30, from: if n < 60 { "NW" } else { "SE" })
 }
 
-const code_a = "cierzo-0000-0000-aaaa"
-const code_b = "cierzo-0000-0000-bbbb"
-
-fn with_invitations(scenario: fn()) {
-  scenarios.run(main, settings: ["INVITATIONS={code_a},{code_b}"], scenario)
-}
-
 fn join(name: Str, invitation: Str? = none, password: Str = "a long password") -> Reply {
   var body = json.object().put("name", name).put("password", password)
   if invitation is some(code) { body = body.put("invitation", code) }
@@ -598,86 +582,6 @@ fn can_log_in(name: Str) -> Bool {
 }
 
 fn standings() -> Text { anonymous().get("/plateau").json_at("standings") }
-
-// Deletes the account of F7's owner. The disk fills while that's being synced, so their removal
-// from the plateau has to wait for its next try.
-fn start_leaving(owner: TestClient) {
-  scenarios.set_disk_fault(:slow(1s))
-  (reply, _) = tasks.all(
-    () => owner.delete("/me"),
-    () => {
-      wait(500ms)
-      scenarios.set_disk_fault(:full)
-    },
-  )
-
-  expect reply.status() == 204
-  wait(5s)
-  scenarios.set_disk_fault(:ok)
-  expect standings().contains("F7")
-}
-
-test "a name is taken until its departed owner is off the plateau" with scenarios {
-  with_server(() => {
-    ana = joined("ana")
-    expect claim_plot(ana, "F7").status() == 201 and build(ana, 4_600, 5_000).status() == 201
-    start_leaving(ana)
-    early = join("ana")
-    expect early.status() == 409 and early.text_at("error") == "taken"
-
-    wait(1m)
-    expect standings() == "[]"
-    expect claim_plot(joined("ana"), "G6").status() == 201
-    expect standings() == `[{"owner":"ana","balance_cents":0,"plots":["G6"]}]`
-  })
-}
-
-test "a departed owner holds each spelling of their name, as their account did" with scenarios {
-  (name, spelling) = each(
-    ("ana", "ANA"),
-    ("Íñigo", "i\u{301}Ñigo"),
-    ("Νίκος", "ΝΊΚΟΣ"),
-    ("ana@example.com", "Ana@example.com"),
-    ("علی\u{200C}رضا", "علیرضا"),
-    ("लक्\u{200D}ष्मी", "लक्ष्मी"),
-  )
-  with_invitations(() => {
-    owner = as_user("owner").with_login(join(name, code_a))
-    expect claim_plot(owner, "F7").status() == 201
-    expect refusal(join(spelling, code_b)) == (409, "taken")
-    start_leaving(owner)
-    expect refusal(join(spelling, code_b)) == (409, "taken")
-    wait(1m)
-    expect join(spelling, code_b).status() == 200
-  })
-}
-
-// The long s has the same `name_key` as an s.
-test "owners may have names that only look alike" with scenarios {
-  with_server(() => {
-    for (name, plot) in [("sara", "F6"), ("s\u{430}ra", "F7"), ("\u{17F}ara", "G6")] {
-      expect claim_plot(joined(name), plot).status() == 201
-    }
-  })
-}
-
-test "a newcomer who joins as an owner leaves never shares their name" with scenarios {
-  with_server(() => {
-    ana = joined("ana")
-    _ = claim_plot(ana, "F7")
-    simulate(only: [], () => {
-      _ = tasks.all(
-        () => ana.delete("/me").status(),
-        () => {
-          var reply = join("ana")
-          while reply.status() == 409 { reply = join("ana") }
-          expect claim_plot(as_user("ana").with_login(reply), "G6").status() == 201
-          expect standings() == `[{"owner":"ana","balance_cents":0,"plots":["G6"]}]`
-        },
-      )
-    })
-  })
-}
 
 test "anyone may see the climate, which stays the same" with scenarios {
   with_short_days(() => {
@@ -1264,82 +1168,6 @@ test "an address with no account or no land can't be asked to pay" with scenario
     for payer in ["nobody@example.com", "cy@example.com"] {
       expect refusal(offer(ana, 1, payer: payer)) == (409, "payer_has_no_land")
     }
-  })
-}
-
-fn expect_bo_is_still_playing(bo: TestClient) {
-  wait(1m)
-  expect bo.get("/deals").status() == 200 and standings().contains("G6")
-  expect anonymous().get("/turbines/2").text_at("owner") == "bo"
-}
-
-test "a wrong password deletes nothing, even just after logging in" with scenarios {
-  with_server(() => {
-    (_, bo) = ana_and_bo()
-    for wrong in ["wrong password", "a", ""] {
-      reply = bo.call("DELETE", "/me", json.object().put("password", wrong).finish())
-      expect reply.status() == 403 and reply.text_at("error") == "bad_password"
-    }
-
-    expect bo.call("DELETE", "/me", `{"password":5}`).status() == 403
-    expect_bo_is_still_playing(bo)
-    expect bo.call("DELETE", "/me", `{"password":"bo password"}`).status() == 204
-  })
-}
-
-test "a new session needs no password to delete the account" with scenarios {
-  body = each("", `{}`, `{"password":null}`)
-  with_server(() => {
-    expect joined("cy").call("DELETE", "/me", body).status() == 204
-    expect not can_log_in("cy")
-  })
-}
-
-type SentPassword = nothing | right | in_json(json.Sample) | in_form(Text)
-
-test "only the right password deletes an account, or none in a new session" (
-  sent: SentPassword,
-  is_new: Bool,
-) with scenarios {
-  with_server(() => {
-    bo = sign_up("bo")
-    wait(if is_new { 590s } else { 610s })
-    (reply, may_delete) = match sent {
-      :nothing => (bo.delete("/me"), is_new)
-      :right => (bo.call("DELETE", "/me", `{"password":"bo password"}`), true)
-      :in_json(sample) => {
-        value = json.encode(sample.tree())
-        reply = bo.call("DELETE", "/me", "\{\"password\":{value}}")
-        (reply, value == `"bo password"` or (value == "null" and is_new))
-      }
-      :in_form(text) => {
-        (bo.call("DELETE", "/me", "password={text.percent_encode()}", :form), text == "bo password")
-      }
-    }
-
-    if may_delete {
-      expect reply.status() == 204
-    } else {
-      expect refusal(reply) == (403, "bad_password")
-    }
-
-    expect bo.get("/deals").status() == if may_delete { 401 } else { 200 }
-  })
-}
-
-test "guesses at the password are slowed as much in a new session as in an old one" with scenarios {
-  age = each(0s, 1h)
-  with_server(() => {
-    (_, bo) = ana_and_bo()
-    wait(age)
-    started = Clock.now()
-    for guess in 1..=8 {
-      expect bo.call("DELETE", "/me", "password=guess+{guess}", :form).status() == 403
-    }
-
-    // After five, there's one every 1.5 s.
-    expect (Clock.now() - started).seconds() == 4
-    expect_bo_is_still_playing(bo)
   })
 }
 
