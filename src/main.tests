@@ -309,46 +309,6 @@ test "a promise that's taken back before the day is played earns nothing" with s
   })
 }
 
-test "a deal is between two landowners, and is theirs alone" with scenarios {
-  with_server(() => {
-    (ann, bo) = neighbors()
-    cy = sign_up("cy")
-    expect refusal(offer(cy, 1)) == (409, "payer_has_no_land")
-    expect refusal(offer(ann, 1, payer: "nobody")) == (409, "payer_has_no_land")
-    expect refusal(offer(cy, 1, payer: "bo")) == (403, "not_your_turbine")
-    expect refusal(offer(ann, 1)) == (400, "needs_payer")
-    expect refusal(offer(bo, 9)) == (409, "no_such_turbine")
-
-    (first, second) = (offer(bo, 1), offer(bo, 1, days: 2))
-    path = "/deals/{first.text_at("id")}"
-    expect [cy.get(path), cy.delete(path), accept(cy, first)].all(reply => reply.status() == 404)
-    expect cy.get("/deals").int_at("deals.size") == 0
-    expect refusal(accept(bo, first)) == (403, "own_offer")
-    expect accept(ann, first).status() == 200
-    expect accept(ann, second).status() == 404
-    expect refusal(accept(ann, offer(bo, 1, days: 2))) == (409, "already_paid_for")
-    expect refusal(bo.delete(path)) == (409, "already_accepted")
-  })
-}
-
-test "a payer may pay for two promises that differ in any one way" with scenarios {
-  with_server(() => {
-    (ann, bo) = neighbors()
-    expect build(ann, 4_200, 5_400).int_at("number") == 3
-    first = `{"terms":{"turbine":1,"from":"NW","setting":{"yaw":20,"power":90},"cents_per_hour":5,"days":5}}`
-    others = [
-      first.replace("1", "3"),
-      first.replace("NW", "W"),
-      first.replace("20", "21"),
-      first.replace("90", "91"),
-    ]
-    expect accept(ann, bo.post("/deals", first)).status() == 200
-    for body in others { expect accept(ann, bo.post("/deals", body)).status() == 200 }
-    expect refusal(accept(ann, bo.post("/deals", first.replace("5", "6"))))
-      == (409, "already_paid_for")
-  })
-}
-
 test "a deal ends if its turbine is taken down or its payer leaves" with scenarios {
   with_short_days(() => {
     (ann, bo) = neighbors()
@@ -362,16 +322,6 @@ test "a deal ends if its turbine is taken down or its payer leaves" with scenari
   })
 }
 
-test "an offer that's accepted and withdrawn at once ends up one or the other" with scenarios {
-  with_server(() => {
-    (ann, bo) = neighbors()
-    path = "/deals/{offer(bo, 1).text_at("id")}"
-    calls = [ann.new_request("POST", "{path}/accept", ""), bo.new_request("DELETE", path, "")]
-    statuses = simulate(only: [], () => tasks.map_index(2, i => calls[i].send().status()))
-    expect (statuses[0], statuses[1], bo.get(path).status()) is (200, 409, 200) | (404, 204, 404)
-  })
-}
-
 test "a payer still owes after giving up their turbines and land" with scenarios {
   with_short_days(() => {
     (ann, bo) = neighbors()
@@ -381,66 +331,6 @@ test "a payer still owes after giving up their turbines and land" with scenarios
     wait(1m)
     owed = 500 * hours_turned_aside(ann.get("/reports/1")).size
     expect owed > 0 and bo.get("/reports/1").int_at("summary.net_cents") == -owed
-  })
-}
-
-test "an owner has at most 100 running deals and open offers" with scenarios {
-  with_server(() => {
-    (ann, bo) = neighbors()
-    offers = List.filled_by(100, i => nth_offer(bo, 1, i))
-    expect refusal(offer(bo, 1)) == (409, "too_many_offers")
-    for offered in offers[..61] { expect accept(ann, offered).status() == 200 }
-
-    // Each offer that he withdraws makes room for one deal.
-    for at, spare in offers[61..] {
-      wanted = offer(ann, 2, yaw: at - 19)
-      expect refusal(accept(bo, wanted)) == (409, "too_many_deals")
-      expect bo.delete("/deals/{spare.text_at("id")}").status() == 204
-      expect accept(bo, wanted).status() == 200
-    }
-
-    expect refusal(offer(ann, 2, yaw: 20)) == (409, "too_many_offers")
-  })
-}
-
-test "spare accounts can't pile up offers by passing one plot around" with scenarios {
-  with_server(() => {
-    (ann, _) = neighbors()
-    for name in ["cy", "dee", "eli"] {
-      spare = sign_up(name)
-      _ = claim_plot(spare, "E5")
-      _ = offer(spare, 1)
-      _ = spare.delete("/plots/E5")
-    }
-
-    expect ann.get("/deals").int_at("deals.size") == 1
-  })
-}
-
-test "an owner keeps their last plot until their own offers are withdrawn" with scenarios {
-  with_server(() => {
-    (ann, _) = neighbors()
-    cy = sign_up("cy")
-    for plot in ["E5", "E6"] { _ = claim_plot(cy, plot) }
-    made = offer(cy, 1)
-    expect offer(ann, 1, payer: "cy").status() == 201
-    expect cy.delete("/plots/E5").status() == 204
-    expect refusal(cy.delete("/plots/E6")) == (409, "has_open_offers")
-    expect cy.delete("/deals/{made.text_at("id")}").status() == 204
-    expect cy.delete("/plots/E6").status() == 204
-  })
-}
-
-test "an offer and giving up the last plot can't both succeed at once" with scenarios {
-  with_server(() => {
-    _ = neighbors()
-    cy = sign_up("cy")
-    _ = claim_plot(cy, "E5")
-    statuses = simulate(only: [], () => tasks.map_index(2, i => {
-      if i == 0 { offer(cy, 1).status() } else { cy.delete("/plots/E5").status() }
-    }))
-
-    expect (statuses[0], statuses[1]) is (201, 409) | (409, 204)
   })
 }
 
@@ -561,27 +451,6 @@ test "an outsider can't count an owner's deals by running into their limit" with
 fn nth_offer(by: TestClient, turbine: Int, n: Int) -> Reply {
   offer(by, turbine, yaw: n % 60 - 30, from: if n < 60 { "NW" } else { "SE" })
 }
-
-fn join(name: Str, invitation: Str? = none, password: Str = "a long password") -> Reply {
-  var body = json.object().put("name", name).put("password", password)
-  if invitation is some(code) { body = body.put("invitation", code) }
-  anonymous().post("/join", body.finish())
-}
-
-fn joined(name: Str, invitation: Str? = none) -> TestClient {
-  reply = join(name, invitation)
-  expect reply.status() == 200
-  as_user(name).with_login(reply)
-}
-
-fn can_log_in(name: Str) -> Bool {
-  body = json.object().put("name", name).put("password", "a long password")
-  status = anonymous().post("/login", body.finish()).status()
-  expect status is 200 | 401
-  status == 200
-}
-
-fn standings() -> Text { anonymous().get("/plateau").json_at("standings") }
 
 test "anyone may see the climate, which stays the same" with scenarios {
   with_short_days(() => {
@@ -1137,40 +1006,6 @@ test "a payer who has given up their land is listed, but only for a party" with 
   })
 }
 
-test "a landowner can be asked to pay in any spelling that logs them in" with scenarios {
-  (name, spelling) = each(
-    ("bo@example.com", "BO@EXAMPLE.COM"),
-    ("bo@", " Bo@ "),
-    ("@bo", "@BO"),
-    ("Wind @ Work", "wind @ work"),
-    ("Íñigo@páramo.es", "i\u{301}Ñigo@PÁRAMO.es"),
-    ("علی\u{200C}رضا", "علیرضا"),
-  )
-  with_server(() => {
-    (ana, bo) = (joined("ana"), as_user("bo").with_login(join(name)))
-    expect claim_plot(ana, "F7").status() == 201 and build(ana, 4_600, 5_000).status() == 201
-    expect claim_plot(bo, "G6").status() == 201 and can_log_in(spelling)
-    listed = anonymous().get("/plateau").text_at("standings.0.owner")
-    expect listed == name
-
-    for yaw, payer in [listed[..], spelling] {
-      asked = offer(ana, 1, payer: payer, yaw: yaw)
-      expect asked.status() == 201 and asked.text_at("payer") == name
-      expect accept(bo, asked).status() == 200
-    }
-  })
-}
-
-test "an address with no account or no land can't be asked to pay" with scenarios {
-  with_server(() => {
-    (ana, _) = ana_and_bo()
-    expect join("cy@example.com").status() == 200
-    for payer in ["nobody@example.com", "cy@example.com"] {
-      expect refusal(offer(ana, 1, payer: payer)) == (409, "payer_has_no_land")
-    }
-  })
-}
-
 // Offers that price for turbine 1 to turn aside in a northwest wind.
 fn bid(by: TestClient, cents: Int, days: Int = 30, yaw: Int = 20, payer: Str? = none) -> Reply {
   offered = offer(by, 1, days, payer, yaw, cents_per_hour: cents)
@@ -1179,74 +1014,6 @@ fn bid(by: TestClient, cents: Int, days: Int = 30, yaw: Int = 20, payer: Str? = 
 }
 
 fn show(by: TestClient, offered: Reply) -> Reply { by.get("/deals/{offered.text_at("id")}") }
-
-fn expect_ended(parties: [TestClient], offers: [Reply]) {
-  for party in parties {
-    for offered in offers {
-      expect show(party, offered).status() == 404 and accept(party, offered).status() == 404
-    }
-  }
-}
-
-test "accepting an offer ends the pair's others for that promise, for good" with scenarios {
-  with_short_days(() => {
-    (ana, bo) = ana_and_bo()
-    cy = sign_up("cy")
-    expect claim_plot(cy, "E5").status() == 201
-    passed_over = [bid(bo, 2_200, days: 365), bid(ana, 2_500, payer: "bo")]
-    (chosen, further, cys) = (bid(bo, 1_400, days: 1), bid(bo, 1_700, yaw: 25), bid(cy, 500))
-    expect accept(ana, chosen).status() == 200
-    expect_ended([ana, bo], passed_over)
-
-    kill()
-    start([])
-    expect_ended([ana, bo], passed_over)
-    wait(1m)
-    expect_ended([ana, bo], passed_over + [chosen])
-    for offered in [further, cys] { expect accept(ana, offered).status() == 200 }
-  })
-}
-
-test "an offer that's made while a deal runs stays open, to renew it" with scenarios {
-  with_short_days(() => {
-    (ana, bo) = ana_and_bo()
-    expect accept(ana, bid(bo, 1_400, days: 1)).status() == 200
-    (lower, higher) = (bid(bo, 1_000), bid(bo, 1_100))
-    expect refusal(accept(ana, higher)) == (409, "already_paid_for")
-    for offered in [lower, higher] { expect show(bo, offered).text_at("status") == "offered" }
-
-    wait(1m)
-    expect accept(ana, higher).status() == 200
-    expect_ended([ana, bo], [lower])
-  })
-}
-
-test "ended offers free their places, but only once the accept has passed" with scenarios {
-  with_server(() => {
-    (ana, bo) = ana_and_bo()
-    asks = List.filled_by(100, i => bid(ana, 2_000 + i, payer: "bo"))
-    bids = List.filled_by(100, i => bid(bo, 1_000 + i))
-    expect refusal(accept(ana, bids[0])) == (409, "too_many_deals")
-    for offered in asks + bids { expect show(ana, offered).status() == 200 }
-
-    expect ana.delete("/deals/{asks[0].text_at("id")}").status() == 204
-    expect accept(ana, bids[0]).status() == 200
-    for (owner, turbine) in [(ana, 2), (bo, 1)] {
-      for i in 0..99 { expect nth_offer(owner, turbine, i).status() == 201 }
-      expect refusal(offer(owner, turbine)) == (409, "too_many_offers")
-    }
-  })
-}
-
-test "when each accepts the other's offer at once, one runs and the other ends" with scenarios {
-  with_server(() => {
-    (ana, bo) = ana_and_bo()
-    accepts = [(ana, bid(bo, 1_400)), (bo, bid(ana, 2_500, payer: "bo"))]
-    statuses =
-      simulate(only: [], () => tasks.map_index(2, i => accept(accepts[i].0, accepts[i].1).status()))
-    expect statuses.sorted() == [200, 404] and bo.get("/deals").int_at("deals.size") == 1
-  })
-}
 
 fn without(ids: [Text]) -> Text { "\"without_deals\":{json.encode(ids)}" }
 

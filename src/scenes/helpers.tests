@@ -1,7 +1,8 @@
 // What the scenes share. A scene runs the real server on a simulated network, disk and clock.
 //
-// A helper that returns a Reply just sends one request. The others expect theirs to succeed.
-import json
+// A helper that returns a Reply just sends one request. The others expect theirs to succeed. The
+// records here aren't the server's own, so they check its field names and can hold bad values.
+import json { Json }
 import server/scenarios { Reply, TestClient, anonymous, as_user }
 import ../main
 
@@ -64,6 +65,10 @@ pub fn build(owner: TestClient, x: Int, y: Int) -> Reply {
 
 pub fn take_down(owner: TestClient, turbine: Int) -> Reply { owner.delete("/turbines/{turbine}") }
 
+pub data Setting is Json { yaw: Int? = none, power: Int? = none }
+
+pub fn yawed(degrees: Int) -> Setting { Setting { yaw: degrees } }
+
 pub fn standings() -> Text { anonymous().get("/plateau").json_at("standings") }
 
 pub fn balance(name: Str) -> Int {
@@ -74,6 +79,38 @@ pub fn balance(name: Str) -> Int {
 
   panic("that owner isn't in the standings")
 }
+
+// Offers and deals
+
+// By default, Ana's turbine is to turn aside in a northwest wind.
+pub data Terms is Json {
+  turbine: Int = 1,
+  from: Text = "NW",
+  setting: Setting = Setting { yaw: 20 },
+  cents_per_hour: Int = 1_400,
+  days: Int = 30,
+}
+
+// There are 120 of these for each turbine, and each is a different promise.
+pub fn nth_terms(n: Int, turbine: Int = 1) -> Terms {
+  Terms { turbine, from: if n < 60 { "NW" } else { "SE" }, setting: yawed(n % 60 - 30) }
+}
+
+data Offer is Json { terms: Terms, payer: Text? }
+
+pub fn offer(by: TestClient, terms: Terms = Terms {}, payer: Str? = none) -> Reply {
+  by.post("/deals", json.encode(Offer { terms, payer }))
+}
+
+fn deal_path(offered: Reply) -> Text { "/deals/{offered.text_at("id")}" }
+
+pub fn show_deal(by: TestClient, offered: Reply) -> Reply { by.get(deal_path(offered)) }
+
+pub fn accept(by: TestClient, offered: Reply) -> Reply {
+  by.post("{deal_path(offered)}/accept", "")
+}
+
+pub fn drop_offer(by: TestClient, offered: Reply) -> Reply { by.delete(deal_path(offered)) }
 
 // The players
 
@@ -96,3 +133,6 @@ pub fn ana_alone() -> TestClient { owner_of_turbine("ana", "F7", 4_600, 5_000) }
 pub fn ana_and_bo() -> (TestClient, TestClient) {
   (ana_alone(), owner_of_turbine("bo", "G6", 5_040, 4_620))
 }
+
+// Cy's turbine is number 3.
+pub fn third_neighbor() -> TestClient { owner_of_turbine("cy", "F6", 4_400, 4_400) }
