@@ -137,201 +137,9 @@ fn neighbors() -> (TestClient, TestClient) {
 
 fn next_day() -> Int { anonymous().get("/plateau").int_at("day") }
 
-test "a day is played at midnight, and each owner gets a report and their sales" with scenarios {
-  with_server(() => {
-    (ann, bo) = neighbors()
-    expect anonymous().get("/plateau").text_at("ends_at") == "2027-03-02T00:00:00.000Z"
-    wait(14h)
-    expect next_day() == 1 and bo.get("/reports/1").status() == 404
-
-    wait(1h)
-    (anns, bos) = (ann.get("/reports/1"), bo.get("/reports/1"))
-    expect next_day() == 2 and bos.int_at("weather.size") == 24
-    expect bos.int_at("turbines.0.number") == 2 and bos.int_at("turbines.0.hours.size") == 24
-    expect anns.int_at("summary.loss_wh") == 0 and bos.int_at("summary.loss_wh") > 0
-    expect bos.text_at("summary.shaded_by.0.owner") == "ann"
-    expect bos.int_at("summary.shaded_by.0.wh") == bos.int_at("summary.loss_wh")
-    expect anns.int_at("summary.shaded.0.wh") == bos.int_at("summary.loss_wh")
-    expect balance("bo") == bos.int_at("summary.sales_cents") - 300_000
-    expect sign_up("cy").get("/reports/1").status() == 404
-  })
-}
-
-test "reports are listed from the latest, a page at a time" with scenarios {
-  with_short_days(() => {
-    (ann, _) = neighbors()
-    wait(3m)
-    first = ann.get("/reports?limit=2")
-    expect first.int_at("reports.0.day") == 3 and first.int_at("reports.1.day") == 2
-    rest = ann.get("/reports?limit=2&from={first.text_at("next")}")
-    expect rest.int_at("reports.0.day") == 1 and rest.json_at("next") == "null"
-  })
-}
-
-test "the game pauses while the server is down" with scenarios {
-  with_server(() => {
-    _ = neighbors()
-    kill()
-    wait(day * 5)
-    start([])
-    wait(1m)
-    expect next_day() == 2
-  })
-}
-
-// The winds that the first day may start with, and for how many days Bo pays Ann in each.
-const promises: List<(Text, Int)> = [("NW", 1), ("WNW", 2), ("NNW", 365)]
-
-fn neighbors_with_deals() -> (TestClient, TestClient) {
-  (ann, bo) = neighbors()
-  for (from, days) in promises {
-    expect ann.put("/turbines/1/settings/{from}", `{"yaw":20}`).status() == 200
-    expect accept(ann, offer(bo, 1, days, from: from)).int_at("first_day") == 1
-  }
-
-  (ann, bo)
-}
-
-// Works out both balances from the hours in the reports, and not from their payments.
-fn expect_each_day_paid_once(ann: TestClient, bo: TestClient) {
-  days_played = next_day() - 1
-  expect days_played >= 1
-  for owner in [ann, bo] {
-    expect owner.get("/reports").int_at("reports.size") == days_played
-    expect owner.get("/deals").int_at("deals.size")
-      == promises.count(((_, days)) => days > days_played)
-  }
-
-  var anns_sales = 0, bos_sales = 0, owed = 0
-  for played in 1..=days_played {
-    (anns, bos) = (ann.get("/reports/{played}"), bo.get("/reports/{played}"))
-    running = promises.filter(((_, days)) => played <= days)
-    expect bos.int_at("summary.to_pay.size") == running.size
-    expect bos.json_at("summary.to_pay") == anns.json_at("summary.to_receive")
-    anns_sales += anns.int_at("summary.sales_cents")
-    bos_sales += bos.int_at("summary.sales_cents")
-    for (from, _) in running { owed += 500 * hours_turned_aside(anns, from).size }
-  }
-
-  expect owed > 0
-  expect balance("ann") == anns_sales + owed - 300_000
-  expect balance("bo") == bos_sales - owed - 300_000
-}
-
-test "whatever fails, each day is reported and paid exactly once" with scenarios {
-  set_time_limit(120s)
-  with_short_days(() => {
-    (ann, bo) = neighbors_with_deals()
-    simulate(() => wait(2m))
-    wait(2m)
-    expect_each_day_paid_once(ann, bo)
-  })
-}
-
-// The test above has too many faults to try them all, so this one aims at the moment that matters.
-test "a crash as a day is saved neither loses nor repeats a payment" with scenarios {
-  with_short_days(() => {
-    (ann, bo) = neighbors_with_deals()
-    wait(time_left_today() - 10ms)
-    simulate(only: [:crash, :power_loss], () => wait(1s))
-    wait(90s)
-    expect_each_day_paid_once(ann, bo)
-  })
-}
-
 fn time_left_today() -> Duration {
   ends_at = time.parse(anonymous().get("/plateau").text_at("ends_at")) else panic("that's a time")
   ends_at - Clock.now()
-}
-
-test "a deal that's accepted just as a day ends is paid on the day that it names" with scenarios {
-  with_short_days(() => {
-    (ann, bo) = neighbors()
-    offered = offer(bo, 1)
-    wait(time_left_today() - 1s)
-
-    // A simulation resumes the day's job a few milliseconds late.
-    delay = each(0ms, 999ms, 1_005ms, 1_010ms, 2s)
-    first_day = simulate(only: [], () => {
-      wait(delay)
-      accept(ann, offered).int_at("first_day")
-    })
-
-    if delay == 0ms { expect first_day == 1 }
-    if delay == 2s { expect first_day == 2 }
-    wait(150s)
-    for played in 1..=3 {
-      expect bo.get("/reports/{played}").int_at("summary.to_pay.size")
-        == if played == first_day { 1 } else { 0 }
-    }
-  })
-}
-
-// The hours of a report in which the wind came from there and its first turbine was turned aside.
-fn hours_turned_aside(report: Reply, from: Str = "NW") -> List<Int> {
-  List.filled_by(24, at => at).filter(at => {
-    report.text_at("weather.{at}.from") == from
-      and report.json_at("turbines.0.hours.{at}.used") == `{"yaw":20,"power":100}`
-  })
-}
-
-test "a kept promise is paid for on the deal's days, and then the deal ends" with scenarios {
-  with_short_days(() => {
-    (ann, bo) = neighbors()
-    deal = accept(ann, offer(bo, 1))
-    expect deal.text_at("status") == "running" and deal.json_at("is_in_table") == "false"
-    expect deal.int_at("first_day") == 1 and deal.int_at("last_day") == 1
-    _ = ann.put("/turbines/1/settings/NW", `{"yaw":20}`)
-    expect bo.get("/deals").json_at("deals.0.is_in_table") == "true"
-
-    wait(1m)
-    (anns, bos) = (ann.get("/reports/1"), bo.get("/reports/1"))
-    hours = hours_turned_aside(anns)
-    expect not hours.is_empty() and bos.json_at("summary.to_pay.0.hours") == json.encode(hours)
-    expect anns.json_at("summary.to_receive") == bos.json_at("summary.to_pay")
-    expect balance("ann") == anns.int_at("summary.sales_cents") + 500 * hours.size - 300_000
-    expect balance("bo") == bos.int_at("summary.sales_cents") - 500 * hours.size - 300_000
-    expect bo.get("/deals").int_at("deals.size") == 0
-
-    wait(1m)
-    expect bo.get("/reports/2").int_at("summary.to_pay.size") == 0
-  })
-}
-
-test "a promise that's taken back before the day is played earns nothing" with scenarios {
-  with_short_days(() => {
-    (ann, bo) = neighbors()
-    _ = ann.put("/turbines/1/settings/NW", `{"yaw":20}`)
-    expect accept(bo, offer(ann, 1, payer: "bo")).status() == 200
-    _ = ann.put("/turbines/1/settings/NW", `{"yaw":0}`)
-    wait(1m)
-    expect bo.get("/reports/1").int_at("summary.to_pay.0.cents") == 0
-  })
-}
-
-test "a deal ends if its turbine is taken down or its payer leaves" with scenarios {
-  with_short_days(() => {
-    (ann, bo) = neighbors()
-    _ = accept(ann, offer(bo, 1, days: 9))
-    expect each(ann.new_request("DELETE", "/turbines/1", ""), bo.new_request("DELETE", "/me", ""))
-        .send()
-        .status()
-      == 204
-    wait(1m)
-    expect ann.get("/deals").int_at("deals.size") == 0 and next_day() == 2
-  })
-}
-
-test "a payer still owes after giving up their turbines and land" with scenarios {
-  with_short_days(() => {
-    (ann, bo) = neighbors()
-    _ = ann.put("/turbines/1/settings/NW", `{"yaw":20}`)
-    _ = accept(ann, offer(bo, 1))
-    expect bo.delete("/turbines/2").status() == 204 and bo.delete("/plots/G6").status() == 204
-    wait(1m)
-    owed = 500 * hours_turned_aside(ann.get("/reports/1")).size
-    expect owed > 0 and bo.get("/reports/1").int_at("summary.net_cents") == -owed
-  })
 }
 
 fn try_stopping(by: TestClient, turbine: Int, from: Str) -> Reply {
@@ -378,15 +186,6 @@ test "no owner's name can break the map" with scenarios {
     picture = anonymous().get("/map.svg").body
     expect not picture.contains(forbidden)
     expect picture.contains("E5 a\u{FFFD}b")
-  })
-}
-
-test "the server won't start with a day that's too short, too long or uneven" with scenarios {
-  length = each("0s", "1500ms", "25h")
-  scenarios.run(main, autostart: false, settings: ["DAY_LENGTH={length}"], () => {
-    since = scenarios.checkpoint()
-    start([])
-    expect since.exit_codes() == [2]
   })
 }
 
@@ -1096,25 +895,5 @@ test "leaving deals out gives the reply or refusal that comes once they've ended
     foreseen = plans.map(deals => appraise(ana, [winds, change, deals, left_out]).body)
     wait(1m)
     expect plans.map(deals => appraise(ana, [winds, change, deals]).body) == foreseen
-  })
-}
-
-fn give_up_everything(bo: TestClient) {
-  expect bo.delete("/turbines/2").status() == 204 and bo.delete("/plots/G6").status() == 204
-}
-
-test "a payer with no land sees their balance follow their reports" with scenarios {
-  with_short_days(() => {
-    (ana, bo) = ana_and_bo()
-    expect accept(ana, offer_to_turn(ana, bo)).status() == 200
-    give_up_everything(bo)
-    var cents = -300_000
-    for played in 1..=3 {
-      wait(1m)
-      cents += bo.get("/reports/{played}").int_at("summary.net_cents")
-      expect balance("bo") == cents
-    }
-
-    expect cents < -300_000
   })
 }

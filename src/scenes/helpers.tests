@@ -3,6 +3,7 @@
 // A helper that returns a Reply just sends one request. The others expect theirs to succeed. The
 // records here aren't the server's own, so they check its field names and can hold bad values.
 import json { Json }
+import time
 import server/scenarios { Reply, TestClient, anonymous, as_user }
 import ../main
 
@@ -69,6 +70,20 @@ pub data Setting is Json { yaw: Int? = none, power: Int? = none }
 
 pub fn yawed(degrees: Int) -> Setting { Setting { yaw: degrees } }
 
+// Sets one row of turbine 1, which is Ana's.
+pub fn set_yaw(ana: TestClient, degrees: Int, from: Str = "NW") {
+  expect ana.put("/turbines/1/settings/{from}", json.encode(yawed(degrees))).status() == 200
+}
+
+// Days and money
+
+pub fn next_day() -> Int { anonymous().get("/plateau").int_at("day") }
+
+pub fn time_left_today() -> Duration {
+  ends_at = time.parse(anonymous().get("/plateau").text_at("ends_at")) else panic("that's a time")
+  ends_at - Clock.now()
+}
+
 pub fn standings() -> Text { anonymous().get("/plateau").json_at("standings") }
 
 pub fn balance(name: Str) -> Int {
@@ -112,6 +127,14 @@ pub fn accept(by: TestClient, offered: Reply) -> Reply {
 
 pub fn drop_offer(by: TestClient, offered: Reply) -> Reply { by.delete(deal_path(offered)) }
 
+// Ana agrees to the default terms, and sets her table to keep the promise. Returns the deal.
+pub fn agree_to_turn(ana: TestClient, payer: TestClient, days: Int = 30) -> Reply {
+  set_yaw(ana, 20)
+  deal = accept(ana, offer(payer, Terms { days }))
+  expect deal.status() == 200
+  deal
+}
+
 // The players
 
 pub fn owner_of_plot(name: Str, plot: Str) -> TestClient {
@@ -136,3 +159,7 @@ pub fn ana_and_bo() -> (TestClient, TestClient) {
 
 // Cy's turbine is number 3.
 pub fn third_neighbor() -> TestClient { owner_of_turbine("cy", "F6", 4_400, 4_400) }
+
+pub fn give_up_everything(bo: TestClient) {
+  expect take_down(bo, 2).status() == 204 and give_up_plot(bo, "G6").status() == 204
+}

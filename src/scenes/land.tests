@@ -2,8 +2,8 @@
 import tasks
 import server/scenarios { anonymous, kill, start, wait }
 import ./helpers {
-  ana_and_bo, balance, build, claim_plot, delete_account, give_up_plot, owner_of_plot, refusal,
-  sign_up, standings, take_down, with_server,
+  ana_and_bo, balance, build, claim_plot, delete_account, give_up_everything, give_up_plot,
+  owner_of_plot, refusal, sign_up, standings, take_down, with_server,
 }
 
 test "an owner claims up to three free, open plots, and keeps them through a crash" with scenarios {
@@ -90,7 +90,7 @@ test "an owner sets a turbine's whole table, or one direction of it" with scenar
 test "an owner with no land stays in the standings unless their balance is 0" with scenarios {
   with_server(() => {
     (_, bo) = ana_and_bo()
-    expect take_down(bo, 2).status() == 204 and give_up_plot(bo, "G6").status() == 204
+    give_up_everything(bo)
     expect give_up_plot(owner_of_plot("cy", "E5"), "E5").status() == 204
     anas = `{"owner":"ana","balance_cents":-300000,"plots":["F7"]}`
     bos = `{"owner":"bo","balance_cents":-300000,"plots":[]}`
