@@ -142,53 +142,6 @@ fn time_left_today() -> Duration {
   ends_at - Clock.now()
 }
 
-fn try_stopping(by: TestClient, turbine: Int, from: Str) -> Reply {
-  wind = `{"from":"FROM","speed":8}`.replace("FROM", from)
-  change = `{"turbine":NUMBER,"setting":{"power":0}}`.replace("NUMBER", "{turbine}")
-  by.post("/trials", "\{\"wind\":{wind},\"changes\":[{change}]}")
-}
-
-test "a trial shows who would gain and lose, and changes nothing" with scenarios {
-  with_server(() => {
-    (_, bo) = neighbors()
-    trial = try_stopping(bo, 1, "NW")
-    expect trial.text_at("effects.0.owner") == "bo"
-      and trial.int_at("effects.0.after_wh") == 1_154_019
-    expect trial.json_at("effects.1")
-      == `{"owner":"ann","before_wh":1154019,"after_wh":0,"gain_cents":-6924}`
-    expect trial.int_at("gain_cents") == trial.int_at("effects.0.gain_cents") - 6_924
-
-    expect try_stopping(bo, 1, "SW").int_at("effects.size") == 1
-    expect refusal(try_stopping(bo, 9, "NW")) == (409, "no_such_turbine")
-    expect bo.get("/turbines/1").json_at("settings") == `{}`
-  })
-}
-
-test "the map shows the forecast's wind or a chosen one, and escapes names" with scenarios {
-  with_server(() => {
-    expect anonymous().get("/map.svg").status() == 200
-    _ = neighbors()
-    _ = claim_plot(sign_up("<b>"), "E5")
-    picture = anonymous().get("/map.svg")
-    expect picture.header("content-type").starts_with("image/svg+xml")
-    expect picture.contains("wind from NW at 8.00 m/s") and picture.body.contains("E5 &lt;b&gt;")
-    expect picture.contains("Turbine 1: 1154 kW") and not picture.contains("Turbine 2: 1154 kW")
-    expect anonymous().get("/map.svg?from=SE&speed=11").contains("Turbine 2: 3000 kW")
-    expect anonymous().get("/map.svg?speed=41").status() == 400
-  })
-}
-
-// XML forbids these two characters, and a browser shows none of a picture that has one.
-test "no owner's name can break the map" with scenarios {
-  (forbidden, encoded) = each(("\u{FFFE}", "%EF%BF%BE"), ("\u{FFFF}", "%EF%BF%BF"))
-  with_server(() => {
-    expect claim_plot(sign_up("a{encoded}b"), "E5").status() == 201
-    picture = anonymous().get("/map.svg").body
-    expect not picture.contains(forbidden)
-    expect picture.contains("E5 a\u{FFFD}b")
-  })
-}
-
 // Cy is Ann's neighbor too, and his turbine is number 3.
 fn third_neighbor() -> TestClient {
   cy = sign_up("cy")
@@ -406,15 +359,6 @@ test "a running deal counts on both sides of an appraisal, and an offer on neith
     expect both_sides(appraise(ana, [mix]), "receive_cents") == (16_800, 16_800)
     expect both_sides(appraise(bo, [mix]), "pay_cents") == (16_800, 16_800)
     expect both_sides(appraise(ana, [mix, turn.replace("20", "0")]), "receive_cents") == (16_800, 0)
-  })
-}
-
-test "a trial's effects are of sales alone, even while a deal is running" with scenarios {
-  with_server(() => {
-    (ana, bo) = ana_and_bo()
-    expect accept(ana, offer_to_turn(ana, bo)).status() == 200
-    expect try_stopping(bo, 1, "NW").json_at("effects.1")
-      == `{"owner":"ana","before_wh":1019229,"after_wh":0,"gain_cents":-6115}`
   })
 }
 

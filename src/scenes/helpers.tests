@@ -68,6 +68,8 @@ pub fn take_down(owner: TestClient, turbine: Int) -> Reply { owner.delete("/turb
 
 pub data Setting is Json { yaw: Int? = none, power: Int? = none }
 
+pub const stopped = Setting { power: 0 }
+
 pub fn yawed(degrees: Int) -> Setting { Setting { yaw: degrees } }
 
 // Sets one row of turbine 1, which is Ana's.
