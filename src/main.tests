@@ -1,7 +1,6 @@
 // These tests run the real server on a simulated network, disk and clock.
 import json
 import tasks
-import time
 import server/access_test { Customer }
 import server/request_search
 import server/scenarios {
@@ -135,13 +134,6 @@ fn neighbors() -> (TestClient, TestClient) {
   (ann, bo)
 }
 
-fn next_day() -> Int { anonymous().get("/plateau").int_at("day") }
-
-fn time_left_today() -> Duration {
-  ends_at = time.parse(anonymous().get("/plateau").text_at("ends_at")) else panic("that's a time")
-  ends_at - Clock.now()
-}
-
 // Cy is Ann's neighbor too, and his turbine is number 3.
 fn third_neighbor() -> TestClient {
   cy = sign_up("cy")
@@ -204,21 +196,6 @@ fn nth_offer(by: TestClient, turbine: Int, n: Int) -> Reply {
   offer(by, turbine, yaw: n % 60 - 30, from: if n < 60 { "NW" } else { "SE" })
 }
 
-test "anyone may see the climate, which stays the same" with scenarios {
-  with_short_days(() => {
-    year = anonymous().get("/climate")
-    expect year.status() == 200 and year.body.starts_with(`{"winds":[{"from":"N",`)
-    expect year.body.contains(`{"from":"NW","speed":8.45,"hours":244}`)
-    hours = json.parse(year.body).at("winds").items().map(row => row.at("hours").int())
-    expect hours.sum() == 8_760
-
-    wait(2m)
-    kill()
-    start([])
-    expect anonymous().get("/climate").body == year.body
-  })
-}
-
 // Ana's turbine 1 is northwest of Bo's turbine 2, and a little to one side.
 fn ana_and_bo() -> (TestClient, TestClient) {
   (ana, bo) = (sign_up("ana"), sign_up("bo"))
@@ -244,69 +221,6 @@ const mix = field("winds", [
   `{"from":"NW","speed":2,"hours":5}`,
 ])
 
-test "an appraisal shows who would gain and lose over some winds" with scenarios {
-  with_server(() => {
-    (_, bo) = ana_and_bo()
-    bos = appraise(bo, [mix, turn])
-    expect bos.status() == 200 and bos.int_at("hours") == 20 and bos.int_at("effects.size") == 2
-    expect bos.json_at("effects.0")
-      == `{"owner":"bo","before_wh":19208732,"after_wh":23840490,"gain_cents":27790,"net_gain_cents":27790}`
-    expect bos.json_at("effects.1")
-      == `{"owner":"ana","before_wh":26540190,"after_wh":25192290,"gain_cents":-8088,"net_gain_cents":-8088}`
-    expect bos.int_at("before.loss_wh") == 7_331_458 and bos.int_at("after.loss_wh") == 2_699_700
-    expect bos.int_at("before.sales_cents") == 115_252
-      and bos.int_at("after.sales_cents") == 143_042
-    expect appraise(bo, [mix]).json_at("effects") == "[]"
-    expect bo.get("/turbines/1").json_at("settings") == `{}`
-  })
-}
-
-test "repeated winds add up, and the last change to a setting wins" with scenarios {
-  with_server(() => {
-    (_, bo) = ana_and_bo()
-    once = `{"from":"NW","speed":8}`
-    changes = field("changes", [
-      `{"turbine":1,"from":"NW","setting":{"power":0}}`,
-      `{"turbine":1,"from":"NW","setting":{"yaw":20}}`,
-      `{"turbine":1,"from":"W","setting":{"power":0}}`,
-    ])
-
-    repeated = appraise(bo, [field("winds", [once, once, once]), changes])
-    expect repeated.int_at("hours") == 3 and repeated.int_at("effects.size") == 2
-    expect repeated.body == appraise(bo, [`"winds":[{"from":"NW","speed":8,"hours":3}]`, turn]).body
-  })
-}
-
-test "an empty plan is appraised over the climate, and has no effects" with scenarios {
-  with_server(() => {
-    (_, bo) = ana_and_bo()
-    year = appraise(bo, [])
-    expect year.int_at("hours") == 8_760 and year.json_at("effects") == "[]"
-    expect year.json_at("before") == year.json_at("after") and year.int_at("before.loss_wh") > 0
-    expect bo.post("/appraisals", bo.get("/climate").body).body == year.body
-  })
-}
-
-test "a plan needs a caller, winds within the limits, and turbines that stand" with scenarios {
-  with_server(() => {
-    (_, bo) = ana_and_bo()
-    expect appraise(anonymous(), []).status() == 401
-    expect refusal(appraise(bo, [turn.replace("1", "9")])) == (409, "no_such_turbine")
-
-    longest = `{"from":"NW","speed":40,"hours":8760}`
-    expect appraise(bo, [field("winds", List.filled(500, longest))]).int_at("hours") == 4_380_000
-    for winds in [
-      field("winds", []),
-      field("winds", List.filled(501, longest)),
-      field("winds", [longest.replace("8760", "0")]),
-      field("winds", [longest.replace("8760", "8761")]),
-      field("winds", [longest.replace("40", "40.01")]),
-    ] {
-      expect appraise(bo, [winds]).status() == 400
-    }
-  })
-}
-
 const turn_terms = `{"turbine":1,"from":"NW","setting":{"yaw":20},"cents_per_hour":1400,"days":30}`
 const proposal = field("deals", [turn_terms])
 
@@ -331,20 +245,6 @@ test "a proposed deal pays for the hours when the plan keeps its promise" with s
     expect both_sides(anas, "net_cents") == (159_241, 167_953)
     expect appraise(bo, [mix, proposal]).json_at("deals") == `[{"hours":0,"cents":0}]`
     expect bo.get("/deals").int_at("deals.size") == 0
-  })
-}
-
-test "over a year, turning aside costs Ana a third of what it gains Bo" with scenarios {
-  with_server(() => {
-    (_, bo) = ana_and_bo()
-    year = appraise(bo, [turn, proposal])
-    for (path, about) in [
-      ("deals.0.hours", 1_410),
-      ("effects.0.gain_cents", 3_140_000),
-      ("effects.1.gain_cents", -1_055_000),
-    ] {
-      expect (year.int_at(path) - about).abs() <= about.abs() / 20
-    }
   })
 }
 
@@ -458,27 +358,6 @@ test "other people's deals make no difference to any appraisal or refusal" (
     _ = offer(bo, 1)
     bargain(ana, bo, hidden, (1, 2))
     expect plans.map(deals => appraise(cy, [winds, turn, deals]).body) == seen
-  })
-}
-
-test "an appraisal of a day's weather agrees with that day's report" with scenarios {
-  with_short_days(() => {
-    (ana, bo) = ana_and_bo()
-    _ = accept(ana, offer_to_turn(ana, bo))
-    wait(1m)
-    expect bo.get("/reports/1").int_at("summary.to_pay.0.cents") > 0
-    for (owner, payments) in [(ana, "to_receive"), (bo, "to_pay")] {
-      report = owner.get("/reports/1")
-      appraised = appraise(owner, ["\"winds\":{report.json_at("weather")}"])
-      expect appraised.json_at("before") == appraised.json_at("after")
-      for name in ["output_wh", "loss_wh", "sales_cents", "net_cents"] {
-        expect appraised.int_at("before.{name}") == report.int_at("summary.{name}")
-      }
-
-      cents = report.int_at("summary.{payments}.0.cents")
-      expect (appraised.int_at("before.receive_cents"), appraised.int_at("before.pay_cents"))
-        == if payments == "to_pay" { (0, cents) } else { (cents, 0) }
-    }
   })
 }
 
@@ -627,26 +506,6 @@ test "a plan is refused as it would be for real, or else is worth what it promis
 
     expect planned.json_at("after") == appraise(bo, [mix]).json_at("before")
     expect planned.int_at("building_cents") == cents - balance("bo")
-  })
-}
-
-test "an appraisal that races a removal and a day sees the plateau before or after" with scenarios {
-  with_short_days(() => {
-    (ana, bo) = ana_and_bo()
-    _ = accept(ana, offer_to_turn(ana, bo))
-    with_her = appraise(bo, [mix]).body
-    wait(time_left_today() - 5ms)
-    (during, removal) = simulate(only: [], () => {
-      tasks.all(() => appraise(bo, [mix]).body, () => ana.delete("/turbines/1").status())
-    })
-
-    without_her = appraise(bo, [mix]).body
-    expect removal == 204 and with_her != without_her
-    expect during == with_her or during == without_her
-
-    wait(10s)
-    expect next_day() == 2
-    expect balance("bo") == bo.get("/reports/1").int_at("summary.net_cents") - 300_000
   })
 }
 

@@ -137,6 +137,36 @@ pub fn agree_to_turn(ana: TestClient, payer: TestClient, days: Int = 30) -> Repl
   deal
 }
 
+// Appraisals
+
+pub data Spell is Json { from: Text = "NW", speed: F64, hours: Int? = none }
+pub data Site is Json { x: Int, y: Int, settings: Map<Text, Setting>? = none }
+pub data Change is Json { turbine: Int = 1, from: Text = "NW", setting: Setting }
+
+// A field that's none isn't sent.
+pub data Plan is Json {
+  winds: List<Spell>? = none,
+  without_deals: List<Text>? = none,
+  remove: List<Int>? = none,
+  build: List<Site>? = none,
+  changes: List<Change>? = none,
+  deals: List<Terms>? = none,
+}
+
+pub fn appraise(by: TestClient, plan: Plan) -> Reply { by.post("/appraisals", json.encode(plan)) }
+
+// Ana can turn aside for 12 of these 20 hours. The rest are a gale and a calm.
+pub const mix: List<Spell> = [
+  Spell { speed: 8, hours: 10 },
+  Spell { speed: 12, hours: 2 },
+  Spell { speed: 16, hours: 3 },
+  Spell { speed: 2, hours: 5 },
+]
+
+// These keep and break the promise in the default terms.
+pub const turn = Change { setting: yawed(20) }
+pub const turn_back = Change { setting: yawed(0) }
+
 // The players
 
 pub fn owner_of_plot(name: Str, plot: Str) -> TestClient {
