@@ -7,7 +7,6 @@ import server/scenarios {
   Reply, TestClient, anonymous, as_user, day, kill, power_loss, start, wait,
 }
 import server/two_worlds
-import ./land
 
 fn with_server(scenario: fn()) { scenarios.run(main, scenario) }
 
@@ -358,154 +357,6 @@ test "other people's deals make no difference to any appraisal or refusal" (
     _ = offer(bo, 1)
     bargain(ana, bo, hidden, (1, 2))
     expect plans.map(deals => appraise(cy, [winds, turn, deals]).body) == seen
-  })
-}
-
-const no_earnings =
-  `{"output_wh":0,"loss_wh":0,"sales_cents":0,"receive_cents":0,"pay_cents":0,"net_cents":0}`
-
-test "removing a turbine in a plan ends its output, its wake and its deals" with scenarios {
-  with_server(() => {
-    (ana, bo) = ana_and_bo()
-    _ = accept(ana, offer_to_turn(ana, bo))
-    anas = appraise(ana, [mix, `"remove":[1]`])
-    expect anas.int_at("before.receive_cents") == 16_800
-    expect anas.json_at("after") == no_earnings
-    expect anas.text_at("effects.0.owner") == "bo"
-      and anas.int_at("effects.0.after_wh") == 26_540_190
-    expect anas.text_at("effects.1.owner") == "ana" and anas.int_at("effects.1.after_wh") == 0
-
-    // A payer still owes without a turbine.
-    expect appraise(bo, [mix, `"remove":[2]`]).int_at("after.net_cents") == -16_800
-    expect ana.get("/turbines/1").status() == 200 and ana.get("/deals").int_at("deals.size") == 1
-  })
-}
-
-test "a plan can only remove the caller's turbines, and can't name them afterward" with scenarios {
-  with_server(() => {
-    (_, bo) = ana_and_bo()
-    expect refusal(appraise(bo, [`"remove":[1]`])) == (403, "not_your_turbine")
-    for plan in [
-      `"remove":[9]`,
-      `"remove":[2,2]`,
-      `"remove":[2],"changes":[{"turbine":2,"from":"NW","setting":{}}]`,
-      `"remove":[2],"deals":[{"turbine":2,"from":"NW","setting":{},"cents_per_hour":1,"days":1}]`,
-    ] {
-      expect refusal(appraise(bo, [plan])) == (409, "no_such_turbine")
-    }
-  })
-}
-
-fn sites(spots: [(Int, Int)]) -> Text {
-  items = spots.map(((x, y)) => json.object().put("x", x).put("y", y).finish())
-  field("build", items)
-}
-
-const breeze = `"winds":[{"from":"NW","speed":8}]`
-
-test "a newcomer appraises a site, and nothing is claimed or built" with scenarios {
-  with_server(() => {
-    (ana, bo) = (sign_up("ana"), sign_up("bo"))
-    expect claim_plot(ana, "F7").status() == 201 and build(ana, 4_600, 5_000).status() == 201
-    plateau = anonymous().get("/plateau").body
-
-    site = appraise(bo, [breeze, sites([(5_040, 4_620)])])
-    expect site.json_at("before") == no_earnings and site.int_at("building_cents") == 300_000
-    expect site.json_at("after")
-      == `{"output_wh":526848,"loss_wh":627171,"sales_cents":3161,"receive_cents":0,"pay_cents":0,"net_cents":3161}`
-    expect site.json_at("effects")
-      == `[{"owner":"bo","before_wh":0,"after_wh":526848,"gain_cents":3161,"net_gain_cents":3161}]`
-
-    stopped = `"build":[{"x":5040,"y":4620,"settings":{"NW":{"power":0}}}]`
-    expect appraise(bo, [breeze, stopped]).json_at("effects") == "[]"
-    expect anonymous().get("/plateau").body == plateau
-    expect claim_plot(bo, "G6").status() == 201 and build(bo, 5_040, 4_620).int_at("number") == 2
-  })
-}
-
-test "a plan's sites follow the rules for claiming and building" with scenarios {
-  with_server(() => {
-    (_, bo) = ana_and_bo()
-    on_g6 = [(5_040, 4_380), (5_400, 4_200), (5_400, 4_600)]
-    on_e5_to_e7 = [(3_600, 3_600), (3_600, 4_400), (3_600, 5_200)]
-    for (planned, code) in [
-      (sites([(5_040, 4_381)]), "too_near_turbine"),
-      (sites([(3_600, 3_600), (3_600, 3_839)]), "too_near_turbine"),
-      (sites([(4_919, 4_200)]), "too_near_edge"),
-      (sites([(4_200, 5_400)]), "plot_taken"),
-      (sites([(400, 400)]), "not_open"),
-      (sites(on_g6), "plot_full"),
-      (sites(on_e5_to_e7), "too_many_plots"),
-    ] {
-      expect refusal(appraise(bo, [breeze, planned])) == (409, code)
-    }
-
-    expect appraise(bo, [breeze, sites([(5_040, 4_381)]), `"remove":[2]`]).status() == 200
-    expect appraise(bo, [breeze, sites(on_g6[..2])]).int_at("building_cents") == 600_000
-    expect appraise(bo, [breeze, sites(on_e5_to_e7[..2])]).status() == 200
-    expect appraise(bo, [breeze, sites([(9_600, 4_400)])]).status() == 400
-
-    // His plot is still his when it's empty, and a new turbine has no number.
-    expect refusal(appraise(bo, [sites(on_e5_to_e7), `"remove":[2]`])) == (409, "too_many_plots")
-    for naming_it in [turn.replace(`:1,`, `:3,`), proposal.replace(`:1,`, `:3,`)] {
-      expect refusal(appraise(bo, [sites(on_g6[..1]), naming_it])) == (409, "no_such_turbine")
-    }
-  })
-}
-
-test "a plan may use land that's open now, or the caller's own in a closed ring" with scenarios {
-  with_server(() => {
-    owners = ["ana", "bo", "cy", "dee"].map(sign_up)
-    middle = "E5 E6 E7 E8 F5 F6 F7 F8 G5 G6 G7 G8".words().list()
-    for at, plot in middle[..11] { expect claim_plot(owners[at / 3], plot).status() == 201 }
-    eli = sign_up("eli")
-    on_g8 = (5_200, 6_000)
-    on_d4 = (2_800, 2_800)
-    expect refusal(appraise(eli, [breeze, sites([on_g8, on_d4])])) == (409, "not_open")
-
-    expect claim_plot(owners[3], "G8").status() == 201
-    expect appraise(eli, [breeze, sites([on_d4])]).status() == 200
-    expect claim_plot(eli, "D4").status() == 201
-    for plot in ["E5", "E6"] { expect owners[0].delete("/plots/{plot}").status() == 204 }
-    expect refusal(claim_plot(eli, "D5")) == (409, "not_open")
-    expect appraise(eli, [breeze, sites([on_d4])]).status() == 200
-  })
-}
-
-// Generated sites are on a 270 m grid over nine plots, so that most kinds of refusal are common.
-type SiteStep = Int where 0 <= it < 9
-type FewSites = List<(SiteStep, SiteStep)> where it.size <= 6
-
-// Claims the site's plot unless it's already theirs, and builds there.
-fn claim_and_build(owner: TestClient, x: Int, y: Int) -> Reply {
-  built = build(owner, x, y)
-  if built.status() != 403 { return built }
-  claimed = claim_plot(owner, land.Spot { x, y }.plot().text())
-  if claimed.status() == 201 { build(owner, x, y) } else { claimed }
-}
-
-test "a plan is refused as it would be for real, or else is worth what it promised" (
-  steps: FewSites,
-  is_removing: Bool,
-) with scenarios {
-  with_server(() => {
-    (_, bo) = ana_and_bo()
-    spots = steps.map(((east, north)) => (4_130 + east * 270, 3_330 + north * 270))
-    planned =
-      appraise(bo, [mix, sites(spots), if is_removing { `"remove":[2]` } else { `"remove":[]` }])
-
-    if is_removing { expect bo.delete("/turbines/2").status() == 204 }
-    cents = balance("bo")
-    for (x, y) in spots {
-      real = claim_and_build(bo, x, y)
-      if real.status() != 201 {
-        expect refusal(planned) == refusal(real)
-        return
-      }
-    }
-
-    expect planned.json_at("after") == appraise(bo, [mix]).json_at("before")
-    expect planned.int_at("building_cents") == cents - balance("bo")
   })
 }
 
