@@ -233,61 +233,6 @@ fn both_sides(appraisal: Reply, name: Str) -> (Int, Int) {
   (appraisal.int_at("before.{name}"), appraisal.int_at("after.{name}"))
 }
 
-test "a proposed deal pays for the hours when the plan keeps its promise" with scenarios {
-  with_server(() => {
-    (ana, bo) = ana_and_bo()
-    (anas, bos) = (appraise(ana, [mix, turn, proposal]), appraise(bo, [mix, turn, proposal]))
-    expect bos.json_at("deals") == `[{"hours":12,"cents":16800}]`
-    expect both_sides(bos, "pay_cents") == (0, 16_800)
-      and both_sides(bos, "receive_cents") == (0, 0)
-    expect both_sides(bos, "net_cents") == (115_252, 126_242)
-    expect both_sides(anas, "net_cents") == (159_241, 167_953)
-    expect appraise(bo, [mix, proposal]).json_at("deals") == `[{"hours":0,"cents":0}]`
-    expect bo.get("/deals").int_at("deals.size") == 0
-  })
-}
-
-test "a running deal counts on both sides of an appraisal, and an offer on neither" with scenarios {
-  with_server(() => {
-    (ana, bo) = ana_and_bo()
-    offered = offer_to_turn(ana, bo)
-    expect both_sides(appraise(ana, [mix]), "receive_cents") == (0, 0)
-    expect both_sides(appraise(bo, [mix, proposal]), "pay_cents") == (0, 16_800)
-
-    _ = accept(ana, offered)
-    expect both_sides(appraise(ana, [mix]), "receive_cents") == (16_800, 16_800)
-    expect both_sides(appraise(bo, [mix]), "pay_cents") == (16_800, 16_800)
-    expect both_sides(appraise(ana, [mix, turn.replace("20", "0")]), "receive_cents") == (16_800, 0)
-  })
-}
-
-test "a plan may be paid twice for one promise, but can't pay twice" with scenarios {
-  with_server(() => {
-    (ana, bo) = ana_and_bo()
-    twice = field("deals", [turn_terms, turn_terms.replace("1400", "5").replace("30", "1")])
-    expect refusal(appraise(bo, [mix, twice])) == (409, "already_paid_for")
-
-    _ = accept(ana, offer_to_turn(ana, bo))
-    expect refusal(appraise(bo, [mix, proposal.replace("1400", "5")])) == (409, "already_paid_for")
-    expect appraise(ana, [mix, twice]).int_at("after.receive_cents") == 2 * 16_800 + 12 * 5
-
-    _ = third_neighbor()
-    for (was, now) in [(`:1,`, `:3,`), ("NW", "W"), ("20", "21"), ("20", `20,"power":99`)] {
-      expect appraise(bo, [mix, proposal.replace(was, now)]).status() == 200
-    }
-  })
-}
-
-test "a plan may propose 100 deals, for turbines that stand" with scenarios {
-  with_server(() => {
-    (ana, _) = ana_and_bo()
-    most = appraise(ana, [mix, field("deals", List.filled(100, turn_terms))])
-    expect most.int_at("deals.size") == 100
-    expect appraise(ana, [mix, field("deals", List.filled(101, turn_terms))]).status() == 400
-    expect refusal(appraise(ana, [proposal.replace(`:1,`, `:9,`)])) == (409, "no_such_turbine")
-  })
-}
-
 test "an outsider's appraisal is the same whether or not others have that deal" with scenarios {
   with_server(() => {
     (ana, bo) = ana_and_bo()
@@ -367,97 +312,7 @@ fn gains(appraisal: Reply) -> List<(Text, Int, Int)> {
   })
 }
 
-test "a proposed deal moves its price from the caller's net gain to the neighbor's" with scenarios {
-  with_server(() => {
-    (_, bo) = ana_and_bo()
-    expect gains(appraise(bo, [mix, turn, proposal]))
-      == [("bo", 27_790, 10_990), ("ana", -8_088, 8_712)]
-    expect gains(appraise(bo, [mix, turn, proposal.replace("1400", "674")]))
-      == [("bo", 27_790, 19_702), ("ana", -8_088, 0)]
-    expect gains(appraise(bo, [mix, turn])) == [("bo", 27_790, 27_790), ("ana", -8_088, -8_088)]
-    expect gains(appraise(bo, [mix, proposal])) == []
-  })
-}
-
-test "a proposed deal for the caller's own turbine is taken from nobody" with scenarios {
-  with_server(() => {
-    (ana, _) = ana_and_bo()
-    expect gains(appraise(ana, [mix, turn, proposal]))
-      == [("bo", 27_790, 27_790), ("ana", -8_088, 8_712)]
-  })
-}
-
-test "a caller with no land is listed for what they'd pay" with scenarios {
-  with_server(() => {
-    _ = ana_and_bo()
-    cys = appraise(sign_up("cy"), [mix, turn, proposal])
-    expect gains(cys) == [("bo", 27_790, 27_790), ("cy", 0, -16_800), ("ana", -8_088, 8_712)]
-    expect cys.int_at("effects.1.before_wh") == 0 and cys.int_at("effects.1.after_wh") == 0
-  })
-}
-
-test "a deal lists both its parties, even if no output changes" with scenarios {
-  with_server(() => {
-    (ana, bo) = ana_and_bo()
-    expect ana.put("/turbines/1/settings/NW", `{"yaw":20}`).status() == 200
-    bos = appraise(bo, [mix, proposal])
-    expect gains(bos) == [("ana", 0, 16_800), ("bo", 0, -16_800)]
-    for at, wh in [25_192_290, 23_840_490] {
-      expect bos.int_at("effects.{at}.before_wh") == wh
-        and bos.int_at("effects.{at}.after_wh") == wh
-    }
-  })
-}
-
 const turn_back = turn.replace("20", "0")
-
-test "net gains count a running deal on both sides, and an offer on neither" with scenarios {
-  with_server(() => {
-    (ana, bo) = ana_and_bo()
-    offered = offer_to_turn(ana, bo)
-    expect gains(appraise(bo, [mix, turn_back]))
-      == [("ana", 8_088, 8_088), ("bo", -27_790, -27_790)]
-
-    expect accept(ana, offered).status() == 200
-    expect gains(appraise(bo, [mix, turn_back]))
-      == [("ana", 8_088, -8_712), ("bo", -27_790, -10_990)]
-    expect gains(appraise(bo, [mix])) == []
-  })
-}
-
-test "a new promise is weighed against the one that's already paid for" with scenarios {
-  with_server(() => {
-    (ana, bo) = ana_and_bo()
-    _ = accept(ana, offer_to_turn(ana, bo))
-    further = [mix, turn.replace("20", "25"), proposal.replace("20", "25").replace("1400", "1700")]
-    expect gains(appraise(bo, further)) == [("bo", 4_010, 410), ("ana", -4_251, -651)]
-  })
-}
-
-test "removing a turbine saves its deal's payer what they paid" with scenarios {
-  with_server(() => {
-    (ana, bo) = ana_and_bo()
-    _ = accept(ana, offer_to_turn(ana, bo))
-    expect gains(appraise(ana, [mix, `"remove":[1]`]))
-      == [("bo", 16_199, 32_999), ("ana", -151_153, -167_953)]
-  })
-}
-
-test "a payer who has given up their land is listed, but only for a party" with scenarios {
-  with_server(() => {
-    (ana, bo) = ana_and_bo()
-    cy = sign_up("cy")
-    expect claim_plot(cy, "E5").status() == 201
-    expect accept(ana, offer_to_turn(ana, cy)).status() == 200
-    expect cy.delete("/plots/E5").status() == 204
-    expect gains(appraise(ana, [mix, turn_back]))
-      == [("ana", 8_088, -8_712), ("cy", 0, 16_800), ("bo", -27_790, -27_790)]
-
-    // Bo mustn't learn that Cy pays Ana.
-    expect gains(appraise(bo, [mix, turn_back]))
-      == [("ana", 8_088, 8_088), ("bo", -27_790, -27_790)]
-  })
-}
 
 // Offers that price for turbine 1 to turn aside in a northwest wind.
 fn bid(by: TestClient, cents: Int, days: Int = 30, yaw: Int = 20, payer: Str? = none) -> Reply {

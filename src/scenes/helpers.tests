@@ -167,6 +167,18 @@ pub const mix: List<Spell> = [
 pub const turn = Change { setting: yawed(20) }
 pub const turn_back = Change { setting: yawed(0) }
 
+// One of the caller's totals, without the plan and with it.
+pub fn both_sides(appraisal: Reply, name: Str) -> (Int, Int) {
+  (appraisal.int_at("before.{name}"), appraisal.int_at("after.{name}"))
+}
+
+// Each effect's owner, `gain_cents` and `net_gain_cents`, in order.
+pub fn gains(appraisal: Reply) -> List<(Text, Int, Int)> {
+  json.parse(appraisal.body).at("effects").items().map(each => {
+    (each.at("owner").text(), each.at("gain_cents").int(), each.at("net_gain_cents").int())
+  })
+}
+
 // The players
 
 pub fn owner_of_plot(name: Str, plot: Str) -> TestClient {
