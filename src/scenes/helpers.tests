@@ -207,3 +207,42 @@ pub fn third_neighbor() -> TestClient { owner_of_turbine("cy", "F6", 4_400, 4_40
 pub fn give_up_everything(bo: TestClient) {
   expect take_down(bo, 2).status() == 204 and give_up_plot(bo, "G6").status() == 204
 }
+
+// Generated deals
+
+// A deal for one of the three neighbors' turbines, or for one that isn't there.
+pub type SomeTurbine = Int where 1 <= it <= 4
+pub data SomeTerms { turbine: SomeTurbine, is_northwest: Bool, is_turned: Bool }
+pub type FewTerms = List<SomeTerms> where it.size <= 4
+
+fn SomeTerms.terms(self) -> Terms {
+  Terms {
+    turbine: @turbine,
+    from: if @is_northwest { "NW" } else { "SE" },
+    setting: yawed(if @is_turned { 20 } else { 0 }),
+  }
+}
+
+// A plan that proposes those deals, over an hour of each wind that they may name.
+pub fn proposing(wanted: [SomeTerms]) -> Plan {
+  Plan {
+    winds: [Spell { speed: 8 }, Spell { from: "SE", speed: 9 }],
+    deals: wanted.map(SomeTerms.terms),
+  }
+}
+
+// `turbines` are these two owners'. Each offers to pay for the terms that name the other's, who
+// accepts unless it's a repeat. The price isn't the one that `proposing` gives.
+pub fn bargain(
+  first: TestClient,
+  second: TestClient,
+  wanted: [SomeTerms],
+  turbines: (Int, Int),
+  days: Int = 1,
+) {
+  for drawn in wanted {
+    terms = Terms { ..drawn.terms(), cents_per_hour: 500, days }
+    if terms.turbine == turbines.0 { _ = accept(first, offer(second, terms)) }
+    if terms.turbine == turbines.1 { _ = accept(second, offer(first, terms)) }
+  }
+}
