@@ -3,7 +3,7 @@ import json
 import tasks
 import server/scenarios { TestClient, anonymous, as_user, day, wait }
 import ./helpers {
-  ana_alone, ana_and_bo, can_log_in, claim_plot, code_a, code_b, delete_account, join,
+  ana_alone, ana_and_bo, can_log_in, claim_plot, code_a, code_b, delete_account, join, log_in,
   owner_of_plot, password_of, refusal, sign_up, standings, with_invitations, with_server,
 }
 
@@ -14,6 +14,17 @@ test "a player may join and log in by a form, as well as by JSON" with scenarios
       ana = as_user("ana").with_login(anonymous().post(path, form, :form))
       expect ana.get("/deals").status() == 200
     }
+  })
+}
+
+test "logging out ends just that session, and the health check needs none" with scenarios {
+  with_server(() => {
+    (_, first) = ana_and_bo()
+    second = as_user("bo").with_login(log_in("bo"))
+    expect first.post("/logout", "").status() == 204
+    expect refusal(first.get("/deals")) == (401, "bad_key")
+    expect second.get("/deals").status() == 200
+    expect anonymous().get("/healthz").status() == 200
   })
 }
 

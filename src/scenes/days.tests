@@ -23,6 +23,14 @@ test "a day is played at midnight, and each owner gets a report and their sales"
   })
 }
 
+test "there are no reports before the first day, and a page's limit is 1 to 100" with scenarios {
+  with_server(() => {
+    (_, bo) = ana_and_bo()
+    expect bo.get("/reports").body == `{"reports":[],"next":null}`
+    for limit in [0, 101] { expect bo.get("/reports?limit={limit}").status() == 400 }
+  })
+}
+
 test "reports are listed from the latest, a page at a time" with scenarios {
   with_short_days(() => {
     (ana, _) = ana_and_bo()

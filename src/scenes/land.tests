@@ -69,6 +69,15 @@ test "an owner pays to build on their own land, and may take a turbine down" wit
   })
 }
 
+test "a turbine can't be built with a table, as a planned one can" with scenarios {
+  with_server(() => {
+    (_, bo) = ana_and_bo()
+    expect refusal(bo.post("/turbines", `{"x":5400,"y":4200,"settings":{}}`))
+      == (400, "unknown_name")
+    expect bo.get("/turbines").int_at("turbines.size") == 2 and balance("bo") == -300_000
+  })
+}
+
 test "an owner sets a turbine's whole table, or one direction of it" with scenarios {
   with_server(() => {
     (ana, bo) = (sign_up("ana"), sign_up("bo"))

@@ -3,7 +3,7 @@ import tasks
 import server/scenarios { Reply, TestClient, anonymous, kill, start, wait }
 import ./helpers {
   Setting, Terms, accept, ana_alone, ana_and_bo, build, claim_plot, drop_offer, give_up_plot, join,
-  log_in, nth_terms, offer, owner_of_plot, refusal, show_deal, sign_up, with_server,
+  log_in, nth_terms, offer, owner_of_plot, refusal, show_deal, sign_up, standings, with_server,
   with_short_days, yawed,
 }
 
@@ -66,6 +66,20 @@ test "an address with no account or no land can't be asked to pay" with scenario
   })
 }
 
+test "a payer who has given up their land may accept, but can't be asked again" with scenarios {
+  with_server(() => {
+    (ana, _) = ana_and_bo()
+    cy = owner_of_plot("cy", "E5")
+    asked = offer(ana, payer: "cy")
+    expect give_up_plot(cy, "E5").status() == 204
+    deal = accept(cy, asked)
+    expect deal.status() == 200 and deal.text_at("status") == "running"
+    expect refusal(offer(ana, Terms { setting: yawed(25) }, payer: "cy"))
+      == (409, "payer_has_no_land")
+    expect not standings().contains(`"cy"`)
+  })
+}
+
 test "a payer may pay for two promises that differ in any one way" with scenarios {
   with_server(() => {
     (ana, bo) = ana_and_bo()
@@ -86,6 +100,21 @@ test "a payer may pay for two promises that differ in any one way" with scenario
   })
 }
 
+test "offers are listed 20 to a page, and a page's limit is 1 to 100" with scenarios {
+  with_server(() => {
+    (_, bo) = ana_and_bo()
+    for yaw in 1..=21 {
+      expect offer(bo, Terms { setting: yawed(yaw) }).status() == 201
+    }
+
+    first = bo.get("/deals")
+    rest = bo.get("/deals?from={first.text_at("next")}")
+    expect first.int_at("deals.size") == 20 and rest.int_at("deals.size") == 1
+    expect not first.contains(rest.text_at("deals.0.id")) and rest.json_at("next") == "null"
+    for limit in [0, 101] { expect bo.get("/deals?limit={limit}").status() == 400 }
+  })
+}
+
 // How an offer ends
 
 fn expect_ended(parties: [TestClient], offers: [Reply]) {
@@ -94,6 +123,16 @@ fn expect_ended(parties: [TestClient], offers: [Reply]) {
       expect show_deal(party, offered).status() == 404 and accept(party, offered).status() == 404
     }
   }
+}
+
+test "an offer that's declined is gone for both parties" with scenarios {
+  with_server(() => {
+    (ana, bo) = ana_and_bo()
+    offered = offer(bo)
+    expect drop_offer(ana, offered).status() == 204
+    expect_ended([ana, bo], [offered])
+    for party in [ana, bo] { expect party.get("/deals").json_at("deals") == "[]" }
+  })
 }
 
 test "accepting an offer ends the pair's others for that promise, for good" with scenarios {

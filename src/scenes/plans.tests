@@ -119,6 +119,31 @@ test "a plan may use land that's open now, or the caller's own in a closed ring"
   })
 }
 
+test "a plan with several faults is refused for them in a fixed order" with scenarios {
+  with_server(() => {
+    (_, bo) = ana_and_bo()
+    var plan = Plan {
+      without_deals: ["nonsense"],
+      remove: [1],
+      changes: [Change { ..turn, turbine: 9 }],
+      deals: [Terms {}, Terms {}],
+      build: [Site { x: 4_919, y: 4_200 }],
+    }
+
+    expect refusal(appraise(bo, plan)) == (409, "no_such_deal")
+    plan.without_deals = none
+    expect refusal(appraise(bo, plan)) == (403, "not_your_turbine")
+    plan.remove = none
+    expect refusal(appraise(bo, plan)) == (409, "no_such_turbine")
+    plan.changes = none
+    expect refusal(appraise(bo, plan)) == (409, "already_paid_for")
+    plan.deals = none
+    expect refusal(appraise(bo, plan)) == (409, "too_near_edge")
+    plan.build = none
+    expect appraise(bo, plan).status() == 200
+  })
+}
+
 // Generated sites are on a 270 m grid over nine plots, so that most kinds of refusal are common.
 type SiteStep = Int where 0 <= it < 9
 type FewSites = List<(SiteStep, SiteStep)> where it.size <= 6
