@@ -27,15 +27,7 @@ pub fn State.remove_offers_like(edit self, deal: Deal) {
     @deals.row(id) == if is_gone { none } else { (old @deals).row(id) }
   }
 
-  ids = @deals.all_with_key(it => it.offered_for, deal.promise()).keys()
-  for done, id in ids {
-    invariant no_count_grew(old self, self)
-    invariant every each: Text {
-      @deals.row(each) == if ids[..done].has(each) { none } else { (old @deals).row(each) }
-    }
-
-    @deals.remove(id)
-  }
+  @remove_deals(@deals.all_with_key(it => it.offered_for, deal.promise()).keys())
 }
 
 // Nobody has more deals and offers toward their limit than they had.
