@@ -12,8 +12,8 @@ import ./wind { Wind }
 // The plateau without a plan and with it, and one member's deals. They're paid for a deal on their
 // own turbine, and pay for one on anyone else's.
 pub data Prospect {
-  before: Layout,
-  after: Layout,
+  layout_before: Layout,
+  layout_after: Layout,
   running: List<Deal> = [],
   proposed: List<Terms> = [],
   building_cents: Int = 0,
@@ -22,6 +22,10 @@ pub data Prospect {
 // A deal as it's counted on one side of an appraisal. It pays the turbine's owner, and `payer` is
 // none if it's proposed for the member's own turbine.
 pub data Counted { terms: Terms, payer: Text? }
+
+// An appraisal has two sides, before the plan and after it. Each is a plateau, and the deals that
+// count on it.
+pub data Side { layout: Layout, deals: List<Counted> }
 
 // `gain_cents` is the change in that owner's sales. `net_gain_cents` also counts the member's
 // deals, but never other people's, which are secret.
@@ -55,68 +59,72 @@ pub data Appraisal {
 pub Appraisal is Json
 
 pub fn appraise(member: Str, winds: [Spell], prospect: Prospect) -> Appraisal {
-  claim result.before.adds_up(member, winds, prospect.before, prospect.counted_before())
-  claim result.after.adds_up(member, winds, prospect.after, prospect.counted_after(member))
+  claim result.before.adds_up(member, winds, prospect.side_before())
+  claim result.after.adds_up(member, winds, prospect.side_after(member))
   claim prospect.has_effects(result.effects, member, winds)
   claim result.deals.size == prospect.proposed.size
   claim every at, terms in prospect.proposed {
-    result.deals[at].hours == hours_kept(winds, prospect.after, terms)
-      and result.deals[at].cents == cents_due(winds, prospect.after, terms)
+    result.deals[at].hours == hours_kept(winds, prospect.layout_after, terms)
+      and result.deals[at].cents == cents_due(winds, prospect.layout_after, terms)
   }
 
   // The member's own net gain is the change in their net, which is 0 if they aren't listed.
-  claim if prospect.after.has_unique_names() and prospect.after.names.get(member) is some(name) {
+  claim if prospect.layout_after.has_unique_names()
+      and prospect.layout_after.names.get(member) is some(name) {
     net_gain_under(result.effects, name) == result.after.net_cents - result.before.net_cents
   } by {
     net_gain_is_shown(result.effects, member, winds, prospect)
   }
 
-  before = Played(winds, prospect.before)
-  after = Played(winds, prospect.after)
-
-  (running, planned) = prospect.counted(member)
+  (side_before, side_after) = prospect.sides(member)
+  (before, after) = (Played(winds, side_before), Played(winds, side_after))
   Appraisal {
     hours: winds.sum(spell => spell.hours),
-    effects: effects(before, running, after, planned),
-    before: before.earnings(member, running),
-    after: after.earnings(member, planned),
+    effects: effects(before, after),
+    before: before.earnings(member),
+    after: after.earnings(member),
     deals: prospect.proposed.map(terms => after.due(terms)),
     building_cents: prospect.building_cents,
   }
 }
 
-// The deals that count without the plan, and with it.
-fn Prospect.counted(self, member: Str) -> (List<Counted>, List<Counted>) {
-  claim result.0 == @counted_before() and result.1 == @counted_after(member)
+// The side before the plan, and the side after it.
+fn Prospect.sides(self, member: Str) -> (Side, Side) {
+  claim identical(result.0, @side_before()) and identical(result.1, @side_after(member))
 
-  running = @running.map(deal => Counted { terms: deal.terms, payer: deal.payer })
+  agreed = @running.map(deal => Counted { terms: deal.terms, payer: deal.payer })
   proposed = @proposed.map(terms => {
-    is_own = @after.turbines.get(terms.turbine)?.owner == member
+    is_own = @layout_after.turbines.get(terms.turbine)?.owner == member
     Counted { terms, payer: if is_own { none } else { member } }
   })
 
   // A deal ends with its turbine.
-  still_running = running.filter(deal => @after.turbines.has(deal.terms.turbine))
-  (running, still_running + proposed)
+  lasting = agreed.filter(deal => @layout_after.turbines.has(deal.terms.turbine))
+  before = Side { layout: @layout_before, deals: agreed }
+  after = Side { layout: @layout_after, deals: lasting + proposed }
+  (before, after)
 }
 
 // What one turbine did in each hour of a spell.
 data TurbineSpell { spell: Spell, hourly: TurbineHour }
 
-// Some winds, as each turbine of one layout met them.
-type Played { winds: List<Spell>, layout: Layout, spells: Map<TurbineNumber, List<TurbineSpell>> }
-  claim @spells.keys() == @layout.turbines.keys()
-  claim every number, spells in @spells { are_true(spells, @winds, @layout, number) }
+// Some winds, as each turbine of one side met them.
+type Played { winds: List<Spell>, side: Side, spells: Map<TurbineNumber, List<TurbineSpell>> }
+  claim @spells.keys() == @side.layout.turbines.keys()
+  claim every number, spells in @spells { follow_the_model(spells, @winds, @side.layout, number) }
 
 // Each spell is played once, just as an hour of a real day is.
-fn Played.new(winds: [Spell], layout: Layout) -> Played {
-  claim result.winds == winds and identical(result.layout, layout)
+fn Played.new(winds: [Spell], take side: Side) -> Played {
+  claim result.winds == winds and identical(result.side, side)
 
+  layout = side.layout
   var by_turbine = Map.of(layout.turbines.keys(), number => (number, List<TurbineSpell>()))
   for at, spell in winds {
     invariant by_turbine.keys() == layout.turbines.keys()
     invariant every _, spells in by_turbine { spells.size == at }
-    invariant every number, spells in by_turbine { are_true_so_far(spells, winds, layout, number) }
+    invariant every number, spells in by_turbine {
+      follow_the_model_so_far(spells, winds, layout, number)
+    }
 
     outcomes = day.play_hour(spell.wind(), layout)
     for done, outcome in outcomes {
@@ -126,7 +134,7 @@ fn Played.new(winds: [Spell], layout: Layout) -> Played {
       }
 
       invariant every number, spells in by_turbine {
-        are_true_so_far(spells, winds, layout, number)
+        follow_the_model_so_far(spells, winds, layout, number)
       }
 
       edit spells = by_turbine.get(outcome.number) else panic("that turbine was placed")
@@ -134,25 +142,25 @@ fn Played.new(winds: [Spell], layout: Layout) -> Played {
     }
   }
 
-  Played { winds, layout, spells: by_turbine }
+  Played { winds, side, spells: by_turbine }
 }
 
 fn Played.spells_of(self, number: TurbineNumber) -> [TurbineSpell] {
-  claim @layout.turbines.has(number) and are_true(result, @winds, @layout, number)
+  claim @side.layout.turbines.has(number) and follow_the_model(result, @winds, @side.layout, number)
 
   @spells.get(number) else panic("that turbine is on the plateau")
 }
 
 // The output and the loss of all this owner's turbines, over all the hours.
 fn Played.energy(self, owner: Str) -> (Int, Int) {
-  claim result.0 == total_output(@winds, @layout, owner)
-  claim result.1 == total_loss(@winds, @layout, owner)
+  claim result.0 == total_output(@winds, @side.layout, owner)
+  claim result.1 == total_loss(@winds, @side.layout, owner)
 
   var output_wh = 0, loss_wh = 0
-  numbers = @layout.turbines.keys().filter(number => @layout.owner_of(number) == owner)
+  numbers = @side.layout.turbines.keys().filter(number => @side.layout.owner_of(number) == owner)
   for done, number in numbers {
-    invariant output_wh == numbers[..done].sum(each => turbine_output(@winds, @layout, each))
-    invariant loss_wh == numbers[..done].sum(each => turbine_loss(@winds, @layout, each))
+    invariant output_wh == numbers[..done].sum(each => turbine_output(@winds, @side.layout, each))
+    invariant loss_wh == numbers[..done].sum(each => turbine_loss(@winds, @side.layout, each))
 
     spells = @spells_of(number)
     output_wh += spells.sum(each => each.spell.hours * each.hourly.output_wh)
@@ -164,8 +172,8 @@ fn Played.energy(self, owner: Str) -> (Int, Int) {
 
 // As on a real day, this goes by the setting that was used, and never by the table.
 fn Played.due(self, terms: Terms) -> Due {
-  claim result.hours == hours_kept(@winds, @layout, terms)
-  claim result.cents == cents_due(@winds, @layout, terms)
+  claim result.hours == hours_kept(@winds, @side.layout, terms)
+  claim result.cents == cents_due(@winds, @side.layout, terms)
 
   hours = @spells_of(terms.turbine).sum(each => {
     is_kept = each.spell.from == terms.from and each.hourly.used == terms.setting
@@ -175,16 +183,19 @@ fn Played.due(self, terms: Terms) -> Due {
   Due { hours, cents: hours * terms.cents_per_hour }
 }
 
-fn Played.earnings(self, owner: Str, deals: [Counted]) -> Earnings {
-  claim result.adds_up(owner, @winds, @layout, deals)
+fn Played.earnings(self, owner: Str) -> Earnings {
+  claim result.adds_up(owner, @winds, @side)
 
   var receive_cents = 0, pay_cents = 0
-  for done, deal in deals {
+  for done, deal in @side.deals {
     // Both totals cover just the deals so far.
-    invariant receive_cents == total_received(@winds, @layout, owner, deals[..done])
-    invariant pay_cents == total_paid(@winds, @layout, owner, deals[..done])
+    invariant receive_cents == total_received(@winds, @side.layout, owner, @side.deals[..done])
+    invariant pay_cents == total_paid(@winds, @side.layout, owner, @side.deals[..done])
 
-    if @layout.owner_of(deal.terms.turbine) == owner { receive_cents += @due(deal.terms).cents }
+    if @side.layout.owner_of(deal.terms.turbine) == owner {
+      receive_cents += @due(deal.terms).cents
+    }
+
     if deal.payer == owner { pay_cents += @due(deal.terms).cents }
   }
 
@@ -199,17 +210,17 @@ fn Played.earnings(self, owner: Str, deals: [Counted]) -> Earnings {
   }
 }
 
-fn effects(before: Played, running: [Counted], after: Played, planned: [Counted]) -> List<Effect> {
+fn effects(before: Played, after: Played) -> List<Effect> {
   proved require before.winds == after.winds
-  claim are_effects(result, after.winds, before.layout, running, after.layout, planned)
+  claim are_effects(result, after.winds, before.side, after.side)
 
   var changed = List<Effect>()
-  for id, name in after.layout.names {
+  for id, name in after.side.layout.names {
     invariant every effect in changed {
-      effect.is_true(after.winds, before.layout, running, after.layout, planned)
+      effect.shows_an_owners_change(after.winds, before.side, after.side)
     }
 
-    (was, now) = (before.earnings(id, running), after.earnings(id, planned))
+    (was, now) = (before.earnings(id), after.earnings(id))
     if now.output_wh == was.output_wh and now.net_cents == was.net_cents { continue }
     changed.push(Effect {
       owner: name,

@@ -49,12 +49,17 @@ fn reported(reports: Map<Text, Report>, owner: Str) -> Earnings {
 
 test "each side of an appraisal is what a real day reports" (
   standing: List<Sample>,
-  planned: List<Sample>,
+  rebuilt: List<Sample>,
   rows: List<(Direction, Hundredths, FewHours)>,
 ) {
   winds = sample_winds(rows)
-  prospect = Prospect { before: sample_layout(standing), after: sample_layout(planned) }
-  (first, second) = (real_day(winds, prospect.before), real_day(winds, prospect.after))
+  prospect = Prospect {
+    layout_before: sample_layout(standing),
+    layout_after: sample_layout(rebuilt),
+  }
+
+  (first, second) =
+    (real_day(winds, prospect.layout_before), real_day(winds, prospect.layout_after))
   for owner in owners {
     (before, after) = (reported(first, owner), reported(second, owner))
     appraised = appraise(owner, winds, prospect)
@@ -118,8 +123,8 @@ test "running and proposed deals pay what they would on a real day" (
   (winds, layout) = (sample_winds(rows), sample_layout(standing))
   (running, proposed) = (anns_deals(agreed, winds, layout), anns_deals(wanted, winds, layout))
   prospect = Prospect {
-    before: layout,
-    after: layout,
+    layout_before: layout,
+    layout_after: layout,
     running,
     proposed: proposed.map(each => each.terms),
   }
@@ -180,7 +185,13 @@ test "each owner's net gain is the difference between two real days" (
     }
   })
 
-  prospect = Prospect { before, after, running, proposed: proposed.map(each => each.terms) }
+  prospect = Prospect {
+    layout_before: before,
+    layout_after: after,
+    running,
+    proposed: proposed.map(each => each.terms),
+  }
+
   appraised = appraise("ann", winds, prospect)
   expect appraised.effects == expected.sorted_by(each => -each.gain_cents)
   expect (appraised.effects.first_where(each => each.owner == "ANN")?.net_gain_cents else 0)
@@ -192,8 +203,8 @@ test "owners who gain the same are listed by name, whatever their ids" {
     List.filled_by(3, i => Turbine { owner: owners[i], spot: Spot { x: 0, y: i * 800 } })
   names = Map.of_pairs<Text, Text>([("ann", "zoe"), ("bo", "abe"), ("cy", "max")])
   prospect = Prospect {
-    before: Layout { ..layout_of([]), names },
-    after: Layout { ..layout_of(in_a_column), names },
+    layout_before: Layout { ..layout_of([]), names },
+    layout_after: Layout { ..layout_of(in_a_column), names },
   }
 
   appraised = appraise("ann", [Spell { from: :w, speed: 8 }], prospect)
@@ -202,6 +213,7 @@ test "owners who gain the same are listed by name, whatever their ids" {
 
 test "a turbine alone makes about 12,870 MWh a year" {
   alone = layout_of([Turbine { owner: "ann", spot: Spot { x: 400, y: 400 } }])
-  year = appraise("ann", climate.typical_year, Prospect { before: alone, after: alone }).before
+  prospect = Prospect { layout_before: alone, layout_after: alone }
+  year = appraise("ann", climate.typical_year, prospect).before
   expect (year.output_wh - 12_870_000_000).abs() <= 128_700_000 and year.loss_wh == 0
 }

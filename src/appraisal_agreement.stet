@@ -18,31 +18,32 @@ pub proof fn totals_agree(
   appraised: Earnings,
   member: Str,
   winds: [Spell],
-  layout: Layout,
-  counted: [Counted],
+  side: Side,
   today: Int,
   weather: [Wind],
   deals: [(Text, Deal)],
 ) {
-  require appraised.adds_up(member, winds, layout, counted) and weather == hour_by_hour(winds)
-  claim if day.play(today, weather, layout, deals).get(member) is some(real) {
+  require appraised.adds_up(member, winds, side) and weather == hour_by_hour(winds)
+  claim if day.play(today, weather, side.layout, deals).get(member) is some(real) {
     appraised.output_wh == real.summary.output_wh
       and appraised.loss_wh == real.summary.loss_wh
       and appraised.sales_cents == real.summary.sales_cents
   }
 
-  if day.play(today, weather, layout, deals).get(member) is some(real) {
-    day.totals_follow(weather, layout, member, real)
+  if day.play(today, weather, side.layout, deals).get(member) is some(real) {
+    day.totals_follow(weather, side.layout, member, real)
     prove every number: TurbineNumber {
-      weather.sum(wind => layout.output_in(wind, number)) == turbine_output(winds, layout, number)
+      weather.sum(wind => side.layout.output_in(wind, number))
+        == turbine_output(winds, side.layout, number)
     } by {
-      spells_add_up(winds, wind => layout.output_in(wind, number))
+      spells_add_up(winds, wind => side.layout.output_in(wind, number))
     }
 
     prove every number: TurbineNumber {
-      weather.sum(wind => layout.loss_in(wind, number)) == turbine_loss(winds, layout, number)
+      weather.sum(wind => side.layout.loss_in(wind, number))
+        == turbine_loss(winds, side.layout, number)
     } by {
-      spells_add_up(winds, wind => layout.loss_in(wind, number))
+      spells_add_up(winds, wind => side.layout.loss_in(wind, number))
     }
   }
 }

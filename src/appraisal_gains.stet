@@ -8,13 +8,12 @@ spec fn net_gain_under(listed: [Effect], name: Str) -> Int {
 
 // What the member's plan changes that owner's net by.
 spec fn Prospect.net_gain_of(self, owner: Str, member: Str, winds: [Spell]) -> Int {
-  total_net(winds, @after, owner, @counted_after(member))
-    - total_net(winds, @before, owner, @counted_before())
+  total_net(winds, @side_after(member), owner) - total_net(winds, @side_before(), owner)
 }
 
 proof fn net_gain_is_shown(listed: [Effect], member: Str, winds: [Spell], prospect: Prospect) {
-  require prospect.has_effects(listed, member, winds) and prospect.after.has_unique_names()
-  claim every id, name in prospect.after.names {
+  require prospect.has_effects(listed, member, winds) and prospect.layout_after.has_unique_names()
+  claim every id, name in prospect.layout_after.names {
     net_gain_under(listed, name) == prospect.net_gain_of(id, member, winds)
   }
 }
@@ -38,11 +37,11 @@ pub proof fn proposal_moves_its_cents(
   require identical(second, Prospect { ..first, proposed: second.proposed })
   require at <= first.proposed.size
     and second.proposed == first.proposed[..at] + [terms] + first.proposed[at..]
-  require first.after.owns(neighbor, terms.turbine) and neighbor != member
-  require first.after.has_unique_names()
+  require first.layout_after.owns(neighbor, terms.turbine) and neighbor != member
+  require first.layout_after.has_unique_names()
 
-  spec cents = cents_due(winds, first.after, terms)
-  claim every id, name in first.after.names {
+  spec cents = cents_due(winds, first.layout_after, terms)
+  claim every id, name in first.layout_after.names {
     net_gain_under(second_effects, name) - net_gain_under(first_effects, name)
       == if id == neighbor { cents } else if id == member { -cents } else { 0 }
   }

@@ -1,7 +1,8 @@
 // The terms that the claims about an appraisal use. None of this runs.
 part of appraisal
 
-spec fn are_true_so_far(
+// Each of these is what the wake model says that the turbine does in the wind at the same position.
+spec fn follow_the_model_so_far(
   spells: [TurbineSpell],
   winds: [Spell],
   layout: Layout,
@@ -12,13 +13,14 @@ spec fn are_true_so_far(
   }
 }
 
-spec fn are_true(
+// The same, and there's one for every wind.
+spec fn follow_the_model(
   spells: [TurbineSpell],
   winds: [Spell],
   layout: Layout,
   number: TurbineNumber,
 ) -> Bool {
-  spells.size == winds.size and are_true_so_far(spells, winds, layout, number)
+  spells.size == winds.size and follow_the_model_so_far(spells, winds, layout, number)
 }
 
 spec fn turbine_output(winds: [Spell], layout: Layout, number: TurbineNumber) -> Int {
@@ -45,17 +47,23 @@ spec fn cents_due(winds: [Spell], layout: Layout, terms: Terms) -> Int {
   hours_kept(winds, layout, terms) * terms.cents_per_hour
 }
 
-spec fn Prospect.counted_before(self) -> [Counted] {
-  @running.map(deal => Counted { terms: deal.terms, payer: deal.payer })
+spec fn Prospect.side_before(self) -> Side {
+  Side {
+    layout: @layout_before,
+    deals: @running.map(deal => Counted { terms: deal.terms, payer: deal.payer }),
+  }
 }
 
-// The running deals whose turbines still stand, and then the proposed ones.
-spec fn Prospect.counted_after(self, member: Str) -> [Counted] {
-  @counted_before().filter(deal => @after.turbines.has(deal.terms.turbine))
-    + @proposed.map(terms => Counted {
-      terms,
-      payer: if @after.owns(member, terms.turbine) { none } else { member },
-    })
+// The running deals whose turbines still stand count, and then the proposed ones.
+spec fn Prospect.side_after(self, member: Str) -> Side {
+  Side {
+    layout: @layout_after,
+    deals: @side_before().deals.filter(deal => @layout_after.turbines.has(deal.terms.turbine))
+      + @proposed.map(terms => Counted {
+        terms,
+        payer: if @layout_after.owns(member, terms.turbine) { none } else { member },
+      }),
+  }
 }
 
 spec fn total_received(winds: [Spell], layout: Layout, owner: Str, deals: [Counted]) -> Int {
@@ -71,75 +79,46 @@ spec fn total_paid(winds: [Spell], layout: Layout, owner: Str, deals: [Counted])
 }
 
 // These are the owner's totals over those winds. Sales are rounded down once, at 6 cents a kWh.
-spec fn Earnings.adds_up(
-  self,
-  owner: Str,
-  winds: [Spell],
-  layout: Layout,
-  deals: [Counted],
-) -> Bool {
-  @output_wh == total_output(winds, layout, owner)
-    and @loss_wh == total_loss(winds, layout, owner)
+spec fn Earnings.adds_up(self, owner: Str, winds: [Spell], side: Side) -> Bool {
+  @output_wh == total_output(winds, side.layout, owner)
+    and @loss_wh == total_loss(winds, side.layout, owner)
     and @sales_cents == @output_wh * 6 / 1_000
-    and @receive_cents == total_received(winds, layout, owner, deals)
-    and @pay_cents == total_paid(winds, layout, owner, deals)
+    and @receive_cents == total_received(winds, side.layout, owner, side.deals)
+    and @pay_cents == total_paid(winds, side.layout, owner, side.deals)
     and @net_cents == @sales_cents + @receive_cents - @pay_cents
 }
 
-spec fn total_net(winds: [Spell], layout: Layout, owner: Str, deals: [Counted]) -> Int {
-  total_output(winds, layout, owner) * 6 / 1_000
-    + total_received(winds, layout, owner, deals)
-    - total_paid(winds, layout, owner, deals)
+spec fn total_net(winds: [Spell], side: Side, owner: Str) -> Int {
+  total_output(winds, side.layout, owner) * 6 / 1_000
+    + total_received(winds, side.layout, owner, side.deals)
+    - total_paid(winds, side.layout, owner, side.deals)
 }
 
 // This has one owner's figures, and their output or net differs between the two sides.
-spec fn Effect.is_true(
-  self,
-  winds: [Spell],
-  before: Layout,
-  running: [Counted],
-  after: Layout,
-  planned: [Counted],
-) -> Bool {
+spec fn Effect.shows_an_owners_change(self, winds: [Spell], before: Side, after: Side) -> Bool {
   (@before_wh != @after_wh or @net_gain_cents != 0)
     and @gain_cents == @after_wh * 6 / 1_000 - @before_wh * 6 / 1_000
-    and any id, name in after.names {
+    and any id, name in after.layout.names {
       @owner == name
-        and @before_wh == total_output(winds, before, id)
-        and @after_wh == total_output(winds, after, id)
-        and @net_gain_cents
-          == total_net(winds, after, id, planned) - total_net(winds, before, id, running)
+        and @before_wh == total_output(winds, before.layout, id)
+        and @after_wh == total_output(winds, after.layout, id)
+        and @net_gain_cents == total_net(winds, after, id) - total_net(winds, before, id)
     }
 }
 
-spec fn is_unaffected(
-  owner: Str,
-  winds: [Spell],
-  before: Layout,
-  running: [Counted],
-  after: Layout,
-  planned: [Counted],
-) -> Bool {
-  total_output(winds, before, owner) == total_output(winds, after, owner)
-    and total_net(winds, before, owner, running) == total_net(winds, after, owner, planned)
+spec fn is_unaffected(owner: Str, winds: [Spell], before: Side, after: Side) -> Bool {
+  total_output(winds, before.layout, owner) == total_output(winds, after.layout, owner)
+    and total_net(winds, before, owner) == total_net(winds, after, owner)
 }
 
-// These list just the owners whose output or net differs between the two layouts and their deals.
-spec fn are_effects(
-  listed: [Effect],
-  winds: [Spell],
-  before: Layout,
-  running: [Counted],
-  after: Layout,
-  planned: [Counted],
-) -> Bool {
-  every effect in listed { effect.is_true(winds, before, running, after, planned) }
-    and every id, name in after.names {
-      is_unaffected(id, winds, before, running, after, planned)
-        or any effect in listed { effect.owner == name }
+// These list just the owners whose output or net differs between the two sides.
+spec fn are_effects(listed: [Effect], winds: [Spell], before: Side, after: Side) -> Bool {
+  every effect in listed { effect.shows_an_owners_change(winds, before, after) }
+    and every id, name in after.layout.names {
+      is_unaffected(id, winds, before, after) or any effect in listed { effect.owner == name }
     }
 }
 
 spec fn Prospect.has_effects(self, listed: [Effect], member: Str, winds: [Spell]) -> Bool {
-  are_effects(listed, winds, @before, @counted_before(), @after, @counted_after(member))
+  are_effects(listed, winds, @side_before(), @side_after(member))
 }

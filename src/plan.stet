@@ -38,7 +38,7 @@ pub data Known {
   layout: Layout,
   plots: Plots,
   turbines_built: Int,
-  running: List<(Text, Deal)>,
+  running_by_id: List<(Text, Deal)>,
 }
 
 pub fn Known.new(state: State, member: Str, name: Str) -> Known {
@@ -52,13 +52,13 @@ pub fn Known.new(state: State, member: Str, name: Str) -> Known {
     layout,
     plots: copy state.plots,
     turbines_built: state.turbines_built,
-    running: state.running_deals_of(member),
+    running_by_id: state.running_deals_of(member),
   }
 }
 
 // Fails if the plan can't be carried out.
 pub fn Plan.prospect(self, known: Known) -> Prospect {
-  claim if succeeds { result.after.names == known.layout.names }
+  claim if succeeds { result.layout_after.names == known.layout.names }
 
   running = running_without(@without_deals, known)
   var after = known.layout
@@ -77,8 +77,8 @@ pub fn Plan.prospect(self, known: Known) -> Prospect {
   // New turbines have no numbers that a plan could name, so they're only added now.
   add_turbines(edit after, @build, known)
   Prospect {
-    before: known.layout,
-    after,
+    layout_before: known.layout,
+    layout_after: after,
     running,
     proposed: @deals,
     building_cents: @build.size * building_cost_cents,
@@ -87,11 +87,11 @@ pub fn Plan.prospect(self, known: Known) -> Prospect {
 
 // The member's deals that would still be running once these had ended.
 fn running_without(ended: [Text], known: Known) -> List<Deal> {
-  if not ended.all(wanted => known.running.any(((id, _)) => id == wanted)) {
+  if not ended.all(wanted => known.running_by_id.any(((id, _)) => id == wanted)) {
     fail error.conflict("You have no such running deal.", code: "no_such_deal")
   }
 
-  known.running.filter(((id, _)) => not ended.has(id)).map(((_, deal)) => deal)
+  known.running_by_id.filter(((id, _)) => not ended.has(id)).map(((_, deal)) => deal)
 }
 
 fn add_turbines(edit layout: Layout, sites: [Site], known: Known) {
