@@ -5,8 +5,8 @@ import ./deal { Deal, Terms }
 import ./flow { Placed }
 import ./hour { Outcome }
 import ./report { Payment, Report, Summary, TurbineDay, TurbineHour, TurbineShare, wh_under }
-import ./rotor
-import ./turbine { Turbine, TurbineNumber }
+import ./rotor { Setting }
+import ./turbine { Turbine, TurbineNumber, no_such_turbine }
 import ./wind { Direction, Speed, Wind }
 
 // All that's on the plateau. `names` has the name for each owner's id.
@@ -31,6 +31,12 @@ pub fn Layout.owner_of(self, number: TurbineNumber) -> Str {
 
 pub fn Layout.name_of(self, owner: Str) -> Text {
   @names.get(owner) else panic("each owner has a name")
+}
+
+// Sets one row of a turbine's table, as a trial or a plan may for anyone's.
+pub fn Layout.change_setting(edit self, number: TurbineNumber, from: Direction, setting: Setting) {
+  edit turbine = @turbines.get(number) else fail no_such_turbine()
+  turbine.settings[from] = setting
 }
 
 pub fn Layout.has_shared_name(self) -> Bool {

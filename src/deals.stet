@@ -9,9 +9,9 @@ import server/http { Created, Reply, Request, Response, SignedIn }
 import server/verbs { Verbs }
 import ./access
 import ./deal { Deal, Terms }
-import ./plan { Known }
-import ./reports { Paging }
+import ./paging { Paging }
 import ./state { State, database, max_deals_per_owner }
+import ./turbine { no_such_turbine }
 
 pub fn add_routes(edit router: http.Router<Text>) {
   router.read("GET /deals", list)
@@ -93,8 +93,7 @@ fn offer(caller: SignedIn<Text>, request: Request, new: NewOffer) -> Response {
 
 // `payer_id` is none if nobody has the name that was given.
 fn new_offer(state: State, member: Str, terms: Terms, payer_id: Text?) -> Deal {
-  turbine = state.turbines.get(terms.turbine)
-    else fail error.conflict("There's no such turbine.", code: "no_such_turbine")
+  turbine = state.turbines.get(terms.turbine) else fail no_such_turbine()
   payer = landed_payer(state, payer_id)
   deal = Deal { terms, payer, payee: turbine.owner, offered_by_payer: payer == member }
   if deal.payer == deal.payee {

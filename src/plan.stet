@@ -1,4 +1,6 @@
 // A plan that's sent to be appraised, and the plateau as it would be with it.
+part plan_privacy
+
 import error
 import json { Json }
 import ./access
@@ -7,11 +9,10 @@ import ./climate { Spell }
 import ./day { Layout }
 import ./deal { Deal, Terms }
 import ./land { Meters, Plot, Spot }
-import ./plots
 import ./rotor { Setting }
+import ./siting
 import ./state { Plots, State, building_cost_cents }
-import ./turbine { Turbine, TurbineNumber }
-import ./turbines
+import ./turbine { Turbine, TurbineNumber, no_such_turbine }
 import ./wind { Direction }
 
 pub type Winds = List<Spell> where 1 <= it.size <= 500
@@ -68,8 +69,7 @@ pub fn Plan.prospect(self, known: Known) -> Prospect {
   }
 
   for change in @changes {
-    edit turbine = after.turbines.get(change.turbine) else fail no_such_turbine()
-    turbine.settings[change.from] = change.setting
+    after.change_setting(change.turbine, change.from, change.setting)
   }
 
   check_proposals(@deals, running, after, known.member)
@@ -101,13 +101,13 @@ fn add_turbines(edit layout: Layout, sites: [Site], known: Known) {
     spot = Spot { x: site.x, y: site.y }
     plot = spot.plot()
     if known.plots.get(plot) != known.member and not claimed.has(plot) {
-      plots.require_claimable(known.plots, plot, owned_count + claimed.size)
+      siting.require_claimable(known.plots, plot, owned_count + claimed.size)
       claimed.add(plot)
     }
 
     on_plot =
       layout.turbines.map((_, turbine) => turbine.spot).filter(other => other.plot() == plot)
-    if spot.site_problem(on_plot) is some(problem) { fail turbines.refusal(problem) }
+    siting.require_buildable(spot, on_plot)
     layout.turbines[known.turbines_built + 1 + at] = Turbine {
       owner: known.member,
       spot,
@@ -126,8 +126,4 @@ fn check_proposals(proposed: [Terms], running: [Deal], layout: Layout, member: S
       fail error.conflict("You'd pay twice for that promise.", code: "already_paid_for")
     }
   }
-}
-
-fn no_such_turbine() -> error.Error {
-  error.conflict("There's no such turbine.", code: "no_such_turbine")
 }

@@ -5,7 +5,8 @@ import server/http { Created, Reply, Request, Response, SignedIn }
 import server/verbs { Verbs }
 import ./access
 import ./land { Plot }
-import ./state { Owner, Plots, database, max_plots_per_owner }
+import ./siting
+import ./state { Owner, database }
 
 pub fn add_routes(edit router: http.Router<Text>) {
   router.write("POST /plots", claim_plot)
@@ -16,7 +17,7 @@ data PlotClaim is Json { plot: Plot }
 
 fn claim_plot(caller: SignedIn<Text>, request: Request, wanted: PlotClaim) -> Response {
   database.write(request, caller, (state, tx) => {
-    require_claimable(state.plots, wanted.plot, state.plot_count(tx.user_id))
+    siting.require_claimable(state.plots, wanted.plot, state.plot_count(tx.user_id))
     if not state.owners.has(tx.user_id) {
       member = tx.members.get(tx.user_id) else panic("the caller is a member")
 
@@ -31,21 +32,6 @@ fn claim_plot(caller: SignedIn<Text>, request: Request, wanted: PlotClaim) -> Re
     state.plots.insert(wanted.plot, tx.user_id)
     Created(wanted).respond()
   })
-}
-
-// Fails unless someone who already has that many plots may claim this one.
-pub fn require_claimable(plots: Plots, plot: Plot, held_count: Int) {
-  if plots.has(plot) {
-    fail error.conflict("That plot already has an owner.", code: "plot_taken")
-  }
-
-  if not plot.is_open(plots.size()) {
-    fail error.conflict("That plot opens once the land nearer the middle fills.", code: "not_open")
-  }
-
-  if held_count >= max_plots_per_owner {
-    fail error.conflict("You own as many plots as anyone may.", code: "too_many_plots")
-  }
 }
 
 fn give_up_plot(caller: SignedIn<Text>, request: Request, plot: Plot) -> Response {

@@ -4,6 +4,7 @@ import json { Json }
 import server/http { Request, SignedIn }
 import server/verbs { Verbs }
 import ./access
+import ./paging { Paging }
 import ./report { Report, Summary }
 import ./state { database }
 
@@ -11,9 +12,6 @@ pub fn add_routes(edit router: http.Router<Text>) {
   router.read("GET /reports", list)
   router.read("GET /reports/:day", show)
 }
-
-pub type PageSize = Int where 1 <= it <= 100
-pub data Paging is http.Query { from: Text = "", limit: PageSize = 20 }
 
 data SummaryPage { reports: List<Summary>, next: Text? }
 SummaryPage is Json { writes_null = true }

@@ -1,9 +1,8 @@
 // The route for asking what other settings would be worth, and to whom, before bargaining.
-import error
 import json { Json }
 import server/http { Request, SignedIn }
 import server/verbs { Verbs }
-import ./day { Layout }
+import ./day
 import ./rotor { Setting }
 import ./state { database }
 import ./turbine { TurbineNumber }
@@ -27,9 +26,13 @@ data TrialResult is Json { gain_cents: Int, effects: List<Effect> }
 // changes may be to anyone's turbines.
 fn try_settings(_: SignedIn<Text>, request: Request, trial: Trial) -> TrialResult {
   database.read(request, state => {
-    layout = state.layout()
+    var layout = state.layout()
     before = day.play(state.day, [trial.wind], layout)
-    after = day.play(state.day, [trial.wind], with_changes(layout, trial))
+    for change in trial.changes {
+      layout.change_setting(change.turbine, trial.wind.from, change.setting)
+    }
+
+    after = day.play(state.day, [trial.wind], layout)
     effects = before.filter_map((owner, was) => {
       now = after.get(owner) else panic("the same owners have turbines")
       if now.summary.output_wh == was.summary.output_wh { return none }
@@ -46,14 +49,4 @@ fn try_settings(_: SignedIn<Text>, request: Request, trial: Trial) -> TrialResul
       effects: effects.sorted_by(effect => -effect.gain_cents),
     }
   })
-}
-
-fn with_changes(take layout: Layout, trial: Trial) -> Layout {
-  for change in trial.changes {
-    edit turbine = layout.turbines.get(change.turbine)
-      else fail error.conflict("There's no such turbine.", code: "no_such_turbine")
-    turbine.settings[trial.wind.from] = change.setting
-  }
-
-  layout
 }

@@ -4,8 +4,9 @@ import json { Json }
 import server/http { Anyone, Created, Reply, Request, Response, SignedIn }
 import server/verbs { Verbs }
 import ./access
-import ./land { Meters, Plot, SiteProblem, Spot }
+import ./land { Meters, Plot, Spot }
 import ./rotor { Setting }
+import ./siting
 import ./state { State, building_cost_cents, database }
 import ./turbine { Turbine, TurbineNumber }
 import ./wind { Direction }
@@ -59,7 +60,7 @@ fn build_turbine(caller: SignedIn<Text>, request: Request, site: Site) -> Respon
     spot = Spot { x: site.x, y: site.y }
     access.require_plot(state, tx.user_id, spot.plot())
     standing = state.turbines_on(spot.plot()).map(turbine => turbine.spot)
-    if spot.site_problem(standing) is some(problem) { fail refusal(problem) }
+    siting.require_buildable(spot, standing)
 
     turbine = Turbine { owner: tx.user_id, spot }
     state.turbines_built += 1
@@ -67,14 +68,6 @@ fn build_turbine(caller: SignedIn<Text>, request: Request, site: Site) -> Respon
     state.add_to_balance(tx.user_id, -building_cost_cents)
     Created(view(state, state.turbines_built, turbine)).respond()
   })
-}
-
-pub fn refusal(problem: SiteProblem) -> error.Error {
-  match problem {
-    :too_near_edge => error.conflict("Keep 120 m from the plot's edges.", code: "too_near_edge")
-    :too_near_turbine => error.conflict("Keep 240 m from other turbines.", code: "too_near_turbine")
-    :plot_full => error.conflict("That plot already has three turbines.", code: "plot_full")
-  }
 }
 
 fn take_down(caller: SignedIn<Text>, request: Request, number: TurbineNumber) -> Response {
