@@ -31,7 +31,7 @@ pub fn Calendar.end_of_day(self, now: Moment) -> Moment {
 }
 
 // If the server was down at the end of several days, it plays just one of them when it's back.
-pub fn add_routes(edit router: http.Router<Text>) {
+pub fn add_daily_job(edit router: http.Router<Text>) {
   router.background(() => {
     jobs.every(database, "play a day", settings.Given<Calendar>.get().day_length, play_day)
   })

@@ -19,6 +19,7 @@ pub data Terms {
 
 pub Terms is Json
 
+// A promise is a setting for one turbine in one wind, whoever pays for it and at any price.
 pub fn Terms.is_same_promise(self, other: Terms) -> Bool {
   @turbine == other.turbine and @from == other.from and @setting == other.setting
 }
@@ -59,9 +60,10 @@ pub fn Deal.runs_on(self, day: Int) -> Bool {
   @first_day is some(first) and first <= day < first + @terms.days
 }
 
-// Who pays whom, for which turbine, wind, yaw and power.
-pub type Promise = (Text, Text, TurbineNumber, Text, Int, Int)
+// An index's key: who pays whom, and then the promise's turbine, wind, yaw and power. The claim on
+// `remove_offers_like` checks this against `is_same_promise`, so neither should call the other.
+pub type PairAndPromise = (Text, Text, TurbineNumber, Text, Int, Int)
 
-pub fn Deal.promise(self) -> Promise {
+pub fn Deal.pair_and_promise(self) -> PairAndPromise {
   (@payer, @payee, @terms.turbine, @terms.from.name, @terms.setting.yaw, @terms.setting.power)
 }

@@ -132,13 +132,13 @@ fn accepted_offer(state: State, member: Str, id: Str) -> Deal {
     == (state.deals.row(id) is some(stored)
       and stored.first_day is none
       and member == (if stored.offered_by_payer { stored.payee } else { stored.payer })
-      and state.deals.rows_with(it => it.promise, stored.promise()).size() == 0
+      and state.deals.rows_with(it => it.running_for, stored.pair_and_promise()).size() == 0
       and state.deal_count(member) < 100)
 
   offered = open_offer(state, member, id)
   access.require_recipient(offered, member)
   deal = Deal { ..offered, first_day: state.day }
-  if state.deals.count_by(it => it.promise, deal.promise()) > 0 {
+  if state.deals.count_by(it => it.running_for, deal.pair_and_promise()) > 0 {
     fail error.conflict("The payer already pays for that promise.", code: "already_paid_for")
   }
 

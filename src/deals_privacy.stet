@@ -38,10 +38,10 @@ pub fn hidden_deal_changes_no_answer(
   before = answer(state, member, question, asked_id)
   state.deals.put(hidden_id, hidden)
   prove state.deal_count(member) == (old state).deal_count(member)
-  prove every key: deal.Promise {
+  prove every key: deal.PairAndPromise {
     if key.0 == member or key.1 == member {
-      state.deals.rows_with(it => it.promise, key).size()
-        == (old state).deals.rows_with(it => it.promise, key).size()
+      state.deals.rows_with(it => it.running_for, key).size()
+        == (old state).deals.rows_with(it => it.running_for, key).size()
     }
   }
 

@@ -47,7 +47,7 @@ claim never uses members.remove_account except [accounts.leave]
 
 fn add_routes(edit router: http.Router<Text>, has_appraisals: Bool) {
   accounts.add_routes(edit router)
-  calendar.add_routes(edit router)
+  calendar.add_daily_job(edit router)
   deals.add_routes(edit router)
   map.add_routes(edit router)
   plateau.add_routes(edit router)

@@ -19,15 +19,15 @@ pub type Winds = List<Spell> where 1 <= it.size <= 500
 pub type Proposals = List<Terms> where it.size <= 100
 pub type DealIds = List<Text> where it.size <= 100
 
-pub data Site { x: Meters, y: Meters, settings: Map<Direction, Setting> = Map() }
-pub data Change { turbine: TurbineNumber, from: Direction, setting: Setting }
+pub data PlannedTurbine { x: Meters, y: Meters, settings: Map<Direction, Setting> = Map() }
+pub data PlannedChange { turbine: TurbineNumber, from: Direction, setting: Setting }
 
 pub data Plan {
   winds: Winds = climate.typical_year,
   without_deals: DealIds = [],
   remove: List<TurbineNumber> = [],
-  build: List<Site> = [],
-  changes: List<Change> = [],
+  build: List<PlannedTurbine> = [],
+  changes: List<PlannedChange> = [],
   deals: Proposals = [],
 }
 
@@ -94,7 +94,7 @@ fn running_without(ended: [Text], known: Known) -> List<Deal> {
   known.running_by_id.filter(((id, _)) => not ended.has(id)).map(((_, deal)) => deal)
 }
 
-fn add_turbines(edit layout: Layout, sites: [Site], known: Known) {
+fn add_turbines(edit layout: Layout, sites: [PlannedTurbine], known: Known) {
   owned_count = known.plots.count_by(it => it.owner, known.member)
   var claimed = Set<Plot>()
   for at, site in sites {

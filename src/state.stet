@@ -6,7 +6,7 @@ import server/private_rows { Private }
 import server/saved_state { Tx }
 import server/store
 import ./day { Layout }
-import ./deal { Deal, Promise }
+import ./deal { Deal, PairAndPromise }
 import ./invitations { CodeHash }
 import ./land { Plot }
 import ./report { Report }
@@ -68,11 +68,11 @@ pub data DealIndexes {
 
   // These have only the open offers.
   offered_by: store.Index<Text>,
-  offered_for: store.Index<Promise>,
+  offered_for: store.Index<PairAndPromise>,
 
   // These have only the deals that are running.
   last_day: store.Index<Int>,
-  promise: store.Index<Promise>,
+  running_for: store.Index<PairAndPromise>,
 }
 
 pub DealIndexes is store.Indexes<Text, Deal> {
@@ -83,7 +83,7 @@ pub DealIndexes is store.Indexes<Text, Deal> {
     @counts_for.add(deal.offered_by())
     if deal.is_offer() {
       @offered_by.add(deal.offered_by())
-      @offered_for.add(deal.promise())
+      @offered_for.add(deal.pair_and_promise())
     }
 
     if deal.last_day() is some(last_day) {
@@ -91,7 +91,7 @@ pub DealIndexes is store.Indexes<Text, Deal> {
       @last_day.add(last_day)
 
       // So that nobody pays twice for the same hour.
-      @promise.add_unique(deal.promise())
+      @running_for.add_unique(deal.pair_and_promise())
     }
   }
 }

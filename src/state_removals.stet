@@ -17,7 +17,7 @@ pub fn State.remove_deals(edit self, ids: [Text]) {
 pub fn State.remove_offers_like(edit self, deal: Deal) {
   claim identical(self, State { ..old self, deals: @deals })
   claim no_count_grew(old self, self)
-  claim @deals.rows_with(it => it.offered_for, deal.promise()).size() == 0
+  claim @deals.rows_with(it => it.offered_for, deal.pair_and_promise()).size() == 0
   claim every id: Text {
     is_gone = (old @deals).row(id) is some(other)
       and other.first_day is none
@@ -27,7 +27,7 @@ pub fn State.remove_offers_like(edit self, deal: Deal) {
     @deals.row(id) == if is_gone { none } else { (old @deals).row(id) }
   }
 
-  @remove_deals(@deals.all_with_key(it => it.offered_for, deal.promise()).keys())
+  @remove_deals(@deals.all_with_key(it => it.offered_for, deal.pair_and_promise()).keys())
 }
 
 // Nobody has more deals and offers toward their limit than they had.

@@ -159,7 +159,7 @@ fn offer_rules(before: State, after: State, edit tx: Tx) {
   no_offers_left = after.deals.all_changes(before.deals, (_, was, now) => {
     (some(offer), some(deal)) = (was, now) else return true
     is_accepted = offer.is_offer() and not deal.is_offer()
-    not is_accepted or after.deals.count_by(it => it.offered_for, deal.promise()) == 0
+    not is_accepted or after.deals.count_by(it => it.offered_for, deal.pair_and_promise()) == 0
   })
 
   kept_no_offers_left =

@@ -13,14 +13,14 @@ pub fn add_routes(edit router: http.Router<Text>) {
   router.read("POST /trials", try_settings)
 }
 
-data Change is Json { turbine: TurbineNumber, setting: Setting }
-data Trial is Json { wind: Wind, changes: List<Change> }
+data TrialChange is Json { turbine: TurbineNumber, setting: Setting }
+data Trial is Json { wind: Wind, changes: List<TrialChange> }
 
 // `gain_cents` is the change in that owner's sales.
-data Effect is Json { owner: Text, before_wh: Int, after_wh: Int, gain_cents: Int }
+data TrialEffect is Json { owner: Text, before_wh: Int, after_wh: Int, gain_cents: Int }
 
 // `effects` has each owner whose output would change, with the one who gains most first.
-data TrialResult is Json { gain_cents: Int, effects: List<Effect> }
+data TrialResult is Json { gain_cents: Int, effects: List<TrialEffect> }
 
 // Plays one hour with the tables as they are, and again with the changes. It saves nothing, so the
 // changes may be to anyone's turbines.
@@ -36,7 +36,7 @@ fn try_settings(_: SignedIn<Text>, request: Request, trial: Trial) -> TrialResul
     effects = before.filter_map((owner, was) => {
       now = after.get(owner) else panic("the same owners have turbines")
       if now.summary.output_wh == was.summary.output_wh { return none }
-      Effect {
+      TrialEffect {
         owner: layout.name_of(owner),
         before_wh: was.summary.output_wh,
         after_wh: now.summary.output_wh,

@@ -53,9 +53,9 @@ fn show(_: Anyone, request: Request, number: TurbineNumber) -> TurbineView {
   database.read(request, state => view(state, number, error.found(state.turbines.get(number))))
 }
 
-data Site is Json { x: Meters, y: Meters }
+data NewTurbine is Json { x: Meters, y: Meters }
 
-fn build_turbine(caller: SignedIn<Text>, request: Request, site: Site) -> Response {
+fn build_turbine(caller: SignedIn<Text>, request: Request, site: NewTurbine) -> Response {
   database.write(request, caller, (state, tx) => {
     spot = Spot { x: site.x, y: site.y }
     access.require_plot(state, tx.user_id, spot.plot())

@@ -18,7 +18,7 @@ import ./players {
 
 const invitation_count = 7_700  // About as many as Linux lets one setting hold.
 
-data Change is Json { turbine: Int, setting: Yawed }
+data TrialChange is Json { turbine: Int, setting: Yawed }
 
 fn nth_code(n: Int) -> Text { "valdecierzo-{n.zero_pad(4)}" }
 
@@ -41,8 +41,11 @@ fn read_everything(api: web.Client) {
   paths: List<Url> = ["/map.svg", "/turbines", "/reports?limit=100", "/deals?limit=100"]
   for path in paths { _ = api.request(path, web.Request {}).full_body() }
 
-  changes =
-    List.filled_by(owner_count * 9, i => Change { turbine: i + 1, setting: Yawed { yaw: -30 } })
+  changes = List.filled_by(owner_count * 9, i => TrialChange {
+    turbine: i + 1,
+    setting: Yawed { yaw: -30 },
+  })
+
   trial = json.object().object("wind", json.object().put("from", "NW").put("speed", 8))
   _ = api.post("/trials", :json(trial.put("changes", changes).finish()))
 }
