@@ -2,6 +2,7 @@
 // README.md says what checks each of those rules.
 
 import cores
+import net
 import settings
 import system
 import server/auth
@@ -45,7 +46,15 @@ claim never uses members.add_account
 claim never uses members.delete_account except [accounts.leave]
 claim never uses members.remove_account except [accounts.leave]
 
-fn add_routes(edit router: http.Router<Text>, has_appraisals: Bool) {
+fn add_routes(edit router: http.Router<Text>) {
+  add_game_routes(edit router)
+  appraisals.add_routes(edit router)
+  climate.add_routes(edit router)
+}
+
+// Add a new route here, so that main.tests checks that it gives away nobody's deals. That test
+// sends each value that it has seen to each input, and a plan or the climate has too many for it.
+fn add_game_routes(edit router: http.Router<Text>) {
   accounts.add_routes(edit router)
   calendar.add_daily_job(edit router)
   deals.add_routes(edit router)
@@ -55,11 +64,6 @@ fn add_routes(edit router: http.Router<Text>, has_appraisals: Bool) {
   reports.add_routes(edit router)
   trials.add_routes(edit router)
   turbines.add_routes(edit router)
-  if has_appraisals {
-    appraisals.add_routes(edit router)
-    climate.add_routes(edit router)
-  }
-
   router.health("/healthz", () => true)
 }
 
@@ -67,22 +71,19 @@ fn sign_in(request: http.SignInRequest) -> auth.SignIn<Text> {
   members.identify_caller(request, database.members())
 }
 
+const http_config = http.Config {
+  max_body: 65_536,
+  logged_params: ["id", "number", "plot"],  // The log shows these, so they mustn't be secrets.
+}
+
 // HOSTS lists the names that the server answers to, DATA is the folder for its data, DAY_LENGTH is
 // how often a day is played, and INVITATIONS lists the codes that let players join.
-fn main() { serve(has_appraisals: true) }
-
-// Only one test leaves appraisals and the climate out, and main.tests says why.
-fn serve(has_appraisals: Bool) {
+fn main() {
   system.private_file_modes()  // so that this machine's other users can't read what it saves
   host = settings.host("HOST") else "127.0.0.1"
   port = settings.port("PORT") else 8080
   days = Calendar.from_settings()
   admission = Admission.from_settings()
-
-  http_config = http.Config {
-    max_body: 65_536,
-    logged_params: ["id", "number", "plot"],  // The log shows these, so they mustn't be secrets.
-  }
 
   // Check the settings first, since opening the data may upgrade it, and that can't be undone.
   http_config.validate(host)
@@ -91,16 +92,10 @@ fn serve(has_appraisals: Bool) {
       settings.Given = settings.give(admission) {
     // Up to four cores serve requests. They share what's provided above, and each has its own
     // copy of anything that's created inside this call.
-    cores.each(config.core_count(port), _ => {
-      http.serve(
-        host,
-        port,
-        http_config,
-        sign_in,
-        http.coded_errors,
-        router => add_routes(edit router, has_appraisals),
-        store: database.upkeep(),
-      )
-    })
+    cores.each(config.core_count(port), _ => serve(host, port, add_routes))
   }
+}
+
+fn serve(host: Host, port: net.Port, routes: fn(edit http.Router<Text>)) {
+  http.serve(host, port, http_config, sign_in, http.coded_errors, routes, store: database.upkeep())
 }

@@ -68,21 +68,29 @@ test "no sequence of requests breaks a rule" (seed: request_search.Seed) with sc
   request_search.run(with_short_days, seed, set_up_customer)
 }
 
-// `two_worlds` tries each value that it has seen in each input, and runs out of room on the
-// climate's values or on a plan's inputs. The climate is a constant, and plans have a test of their
-// own in scenes/privacy.tests.
-fn without_appraisals(scenario: fn()) {
+// The server without appraisals and the climate. `two_worlds` tries each value that it has seen in
+// each input, and runs out of room on the climate's values or on a plan's inputs. The climate is a
+// constant, and plans have tests of their own in scenes/privacy.tests.
+fn serve_game_routes() {
+  with saved_state.Store = saved_state_disk.open(database),
+      settings.Given = settings.give(Calendar.from_settings()),
+      settings.Given = settings.give(Admission.from_settings()) {
+    serve("127.0.0.1", 8090, add_game_routes)
+  }
+}
+
+fn with_game_routes(scene: fn()) {
   scenarios.run(() => {
-    serve(has_appraisals: false) catch _ { return 1 }
+    serve_game_routes() catch _ { return 1 }
     0
-  }, scenario)
+  }, scene)
 }
 
 // The promise isn't kept, since a payment would show in the balances, which are public.
 test "an outsider can't tell that two owners have an offer or a deal" with scenarios {
   set_time_limit(120s)
   is_accepted = each(false, true)
-  two_worlds.run(without_appraisals, worlds => {
+  two_worlds.run(with_game_routes, worlds => {
     (ana, bo) = ana_and_bo()
     cy = third_neighbor()
     secret = worlds.secretly(owner: ana, outsiders: [cy, anonymous()], () => {
