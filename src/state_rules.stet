@@ -29,8 +29,8 @@ pub State is saved_state.Stored {
     day_rules(before, after, edit tx)
     balance_rules(before, after, edit tx)
 
-    // Keep at least one `proved require` in this function. Only then are those of the functions
-    // above proved of each route and job, and not of any two states at all.
+    // Keep this rule here. Unless this function has a `proved require` of its own, the prover asks
+    // for the other rules to hold of any two states, and not just of each route's and job's change.
     codes_stay_used =
       after.used_invitations.all_changes(before.used_invitations, (_, _, now) => now is not none)
     kept_codes_stay_used = tx.keeps_rule("a used invitation stays used", codes_stay_used)

@@ -1,6 +1,6 @@
 // What the scenes share. A scene runs the real server on a simulated network, disk and clock.
 //
-// A helper that returns a Reply just sends one request. The others expect theirs to succeed. The
+// A helper that's named for one request, such as `offer`, leaves the test to check its reply. The
 // records here aren't the server's own, so they check its field names and can hold bad values.
 import json { Json }
 import time
